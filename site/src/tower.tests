@@ -1,0 +1,34 @@
+fn at(x: Int, weight: Int, half_flat: Int) -> Placed {
+  Placed { turtle: Turtle { size: 20, half_flat, weight }, x }
+}
+
+fn lone_tower() -> Tower { Tower(Turtle { size: 10, half_flat: 8, weight: 2 }) }
+
+test "each turtle that's set further inland leans the tower further out" {
+  var tower = lone_tower()
+  expect tower.lean() == 0
+  expect tower.set_on(at(-10, 3, 10)) is none
+  expect tower.lean() == 6  // 3 × 10 / 5
+  expect tower.set_on(at(-18, 8, 12)) is none
+  expect tower.lean() == 13  // (30 + 8 × 18) / 13 is 13.4.
+}
+
+test "a lean the wrong way is rounded down too" {
+  var tower = lone_tower()
+  expect tower.set_on(at(1, 3, 10)) is none
+  expect tower.lean() == -1
+}
+
+test "a miss breaks the newest joint, and leaves the tower as it was" {
+  var tower = lone_tower()
+  expect tower.set_on(at(-10, 3, 10)) is none
+  expect tower.set_on(at(-19, 8, 12))?.joint == 2
+  expect tower.stack.map(placed => placed.x) == [0, -10]
+}
+
+test "the end of a flat is shaky if a burden would carry the balance point off it" {
+  // With this burden, the lone turtle balances at 4.
+  burden = Load { weight: 1, moment: 12 }
+  footings = [-11, -10, -7, -6, 10, 11].map(x => lone_tower().footing(at(x, 3, 10), burden))
+  expect footings == [:off, :shaky, :shaky, :firm, :firm, :off]
+}
