@@ -10,3 +10,6 @@ pub data Turtle { breed: Breed = :box, size: Positive, half_flat: Positive, weig
 
 // A turtle whose middle is at `x`. The void lies toward larger x.
 pub data Placed { turtle: Turtle, x: Int }
+
+// How far ahead of its middle a turtle can bite.
+pub fn Turtle.mouth(self) -> Int { @size * 3 / 2 }

@@ -1,0 +1,53 @@
+// The top turtle's mouth is 15 ahead of its middle, so it and the lettuce balance at 5.
+fn play(places: [Int], distance: Int = 12) -> Round {
+  turtles: List<Turtle> = [
+    Turtle { size: 10, half_flat: 8, weight: 2 },
+    Turtle { size: 12, half_flat: 10, weight: 3 },
+    Turtle { size: 14, half_flat: 12, weight: 8 },
+    Turtle { size: 16, half_flat: 14, weight: 13 },
+  ]
+
+  var round = Round(Level { turtles, distance, lettuce_weight: 1 })
+  for x in places { round.drop(x) }
+  round
+}
+
+test "a round goes on while the lettuce is out of reach" {
+  round = play([-10])
+  expect round.outcome == :building
+  expect round.gap() == 6
+  expect round.waiting().map(turtle => turtle.weight) == [8, 13]
+  expect round.stars().count() == 0
+}
+
+test "a miss ends the round" {
+  expect play([-11]).outcome is :missed(_)
+  expect play([-11]).stars().count() == 0
+}
+
+test "a tower that uses every turtle and doesn't reach falls short" {
+  round = play([0, 0, -14])
+  expect round.outcome == :short
+  expect round.gap() == 5
+}
+
+test "a careful tower holds the lettuce" {
+  round = play([-5, -12, -20])
+  expect round.outcome == :fed
+  expect round.stars() == Stars { has_reached: true, has_held: true, has_spared: false }
+}
+
+test "a tower that just touches the lettuce reaches it, here with a turtle to spare" {
+  // It leans (3 × 5 + 8 × 12) / 13, which is 8.5.
+  expect play([-5, -12], distance: 8).stars().count() == 3
+  expect play([-5, -12], distance: 9).outcome == :building
+}
+
+test "the lettuce brings a greedy tower down from its highest shaky joint" {
+  both_shaky = play([-10, -18])
+  expect both_shaky.outcome is :overloaded(collapse) and collapse.joint == 1
+  expect both_shaky.stars() == Stars { has_reached: true, has_held: false, has_spared: true }
+
+  second_shaky = play([-5, -15, -20])
+  expect second_shaky.outcome is :overloaded(collapse) and collapse.joint == 2
+}
