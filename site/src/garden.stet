@@ -1,0 +1,145 @@
+// The lettuces that can be played for, and how each one's level is worked out.
+import random
+import time { Date }
+import ./level { Level, lettuce_load }
+import ./tower { Footing, Tower }
+import ./turtle { Breed, Placed, Turtle }
+
+const tiny_turtle = Turtle { size: 12, half_flat: 8, weight: 4 }
+const growth = 3
+
+// `greed` is the lettuce's distance, as a percentage of how far a flawless player would lean the
+// tower with one turtle to spare. So every lettuce can be won with all three stars.
+pub data Lettuce {
+  key id: Text,
+  name: Text,
+  note: Text,
+  breeds: List<Breed>,  // Those of the turtles that walk.
+  weight: Size,
+  greed: Int,
+  pace: F64,
+  hue: Int,
+}
+
+pub const lettuces: List<Lettuce> = [
+  Lettuce {
+    id: "little-gem",
+    name: "Little Gem",
+    note: "It weighs nothing at all.",
+    breeds: [:box, :box, :box, :box, :box, :box],
+    weight: 0,
+    greed: 80,
+    pace: 0.8,
+    hue: 105,
+  },
+  Lettuce {
+    id: "butterhead",
+    name: "Butterhead",
+    note: "Heavy enough to tip a greedy tower.",
+    breeds: [:box, :box, :box, :box, :box, :box, :box],
+    weight: 1,
+    greed: 84,
+    pace: 0.85,
+    hue: 80,
+  },
+  Lettuce {
+    id: "romaine",
+    name: "Romaine",
+    note: "Pancake turtles are wide, light and quick.",
+    breeds: [:box, :pancake, :box, :pancake, :pancake, :box, :pancake, :box],
+    weight: 1,
+    greed: 87,
+    pace: 0.9,
+    hue: 130,
+  },
+  Lettuce {
+    id: "lollo-rosso",
+    name: "Lollo Rosso",
+    note: "Domes are narrow, but their weight counts.",
+    breeds: [:pancake, :box, :dome, :box, :dome, :pancake, :dome, :box, :dome],
+    weight: 2,
+    greed: 89,
+    pace: 1.0,
+    hue: 345,
+  },
+  Lettuce {
+    id: "frisee",
+    name: "Frisée",
+    note: "Snappers go in fits and starts.",
+    breeds: [:box, :snapper, :box, :snapper, :pancake, :snapper, :dome, :snapper, :box, :snapper],
+    weight: 2,
+    greed: 90,
+    pace: 1.0,
+    hue: 62,
+  },
+  Lettuce {
+    id: "iceberg",
+    name: "Iceberg",
+    note: "As heavy as the turtle who wants it.",
+    breeds: [
+      :pancake, :box, :snapper, :dome, :pancake, :snapper, :box, :dome, :pancake, :snapper, :dome,
+    ],
+    weight: 4,
+    greed: 92,
+    pace: 1.1,
+    hue: 160,
+  },
+]
+
+// Everyone gets the same lettuce on the same date.
+pub fn daily(date: Date) -> Lettuce {
+  var rng = random.new(date.year * 10_000 + date.month * 100 + date.day)
+  var breeds: List<Breed> = [:box]
+  for _ in 0..rng.between(7, 9) { breeds.push(Breed.all[rng.below(Breed.all.size)]) }
+
+  Lettuce {
+    id: "daily-{date}",
+    name: "Salad of {date}",
+    note: "A new line of turtles every day.",
+    breeds,
+    weight: rng.between(1, 3),
+    greed: 89,
+    pace: 1.0,
+    hue: rng.between(60, 160),
+  }
+}
+
+pub fn Lettuce.level(self) -> Level {
+  turtles = line_up(@breeds)
+  distance = flawless_lean(turtles[..turtles.size - 1], @weight) * @greed / 100
+  Level { turtles, distance, lettuce_weight: @weight }
+}
+
+// A breed's flat, as a percentage of its shell, and its weight, as one of the tower that it gets.
+table build(breed: Breed) -> (Int, Int) {
+  :box     => (76, 100)
+  :pancake => (88, 70)
+  :dome    => (56, 160)
+  :snapper => (72, 120)
+}
+
+fn line_up(breeds: [Breed]) -> List<Turtle> {
+  var turtles: List<Turtle> = [tiny_turtle]
+  for i, breed in breeds {
+    (flat_percent, weight_percent) = build(breed)
+    size = turtles[i].size + growth
+    carried = turtles.sum(turtle => turtle.weight)
+    weight = max(carried * weight_percent / 100, turtles[i].weight + 1)
+    turtles.push(Turtle { breed, size, half_flat: size * flat_percent / 100, weight })
+  }
+
+  turtles
+}
+
+// How far a tower leans when each turtle is set as far inland as will still bear the lettuce.
+fn flawless_lean(turtles: [Turtle], lettuce_weight: Size) -> Int {
+  lettuce = lettuce_load(turtles[0], lettuce_weight)
+  var tower = Tower(turtles[0])
+  for turtle in turtles[1..] {
+    var x = -tower.lean() - turtle.half_flat - 1
+    while tower.footing(Placed { turtle, x }, lettuce) != Footing.firm { x += 1 }
+    _ = tower.set_on(Placed { turtle, x })
+  }
+
+  tower.lean()
+}
