@@ -1,0 +1,104 @@
+// A round as it unfolds in time. The rules settle a drop at once, and these phases act it out.
+import ./balance { load_of, no_load }
+import ./level { Level }
+import ./round { Round }
+import ./stroll { Step, Stroll }
+import ./tower { Collapse, Footing }
+import ./turtle { Placed }
+
+pub type Phase =
+  | strolling
+  | dropping(from: Step)
+  | carrying  // The new turtle walks on, until the balance point is back under the crane.
+  | lifting
+  | biting
+  | ending  // The tower falls or doesn't, and the player gets a moment to watch.
+  | over
+
+// How long a phase lasts, unless it waits for the player.
+table duration(phase: Phase) -> F64? {
+  :dropping(_) => 0.16
+  :carrying    => 0.8
+  :lifting     => 0.9
+  :biting      => 0.9
+  :ending      => 1.2
+  else         => none
+}
+
+pub type Play {
+  pub readonly round: Round,
+  pub readonly pace: F64,
+  pub readonly phase: Phase = :strolling,
+  pub readonly seconds: F64 = 0.0,  // Since the phase began.
+}
+  // A turtle only strolls while the round can take another drop.
+  claim if @phase is :strolling | :lifting { @round.outcome == :building }
+
+pub fn Play.new(level: Level, pace: F64) -> Play { Play { round: Round(level), pace } }
+
+// How far through its phase the play is, from 0 to 1.
+pub fn Play.progress(self) -> F64 { min(@seconds / (duration(@phase) else return 1.0), 1.0) }
+
+// Where a stack balances, in the tower's own measure. That's where the plumb line hangs.
+pub fn balance_point(stack: [Placed]) -> F64 {
+  load = load_of(stack, no_load)
+  F64(load.moment) / F64(load.weight)
+}
+
+pub fn Play.walker(self) -> Step { Stroll(@round.waiting()[0], @pace).step_at(@seconds) }
+
+// The whole number at which the walker would take the tower. It's rounded toward the plumb line,
+// so a flat that's drawn under the line is never judged a miss.
+fn Play.spot(self) -> Int {
+  x = @walker().x
+  exact = x + balance_point(@round.tower.stack)
+  (if x < 0.0 { exact.ceil() } else { exact.floor() }).to_int_clamped()
+}
+
+// What a press would come to right now, or none if it would do nothing.
+pub fn Play.footing(self) -> Footing? {
+  if @phase == :strolling { @round.footing(@spot()) } else { none }
+}
+
+pub fn Play.press(edit self) {
+  claim if old @phase != :strolling { identical(self, old self) }
+  claim if old @phase == :strolling { @phase is :dropping(_) }
+
+  if @phase != :strolling { return }
+  (from, spot) = (@walker(), @spot())
+  @phase = :dropping(from)
+  @seconds = 0.0
+  @round.drop(spot)
+}
+
+// Lets time pass, and returns true if that began a new phase.
+pub fn Play.advance(edit self, seconds: F64) -> Bool {
+  // Only a press changes the tower.
+  claim identical(@round, old @round)
+
+  @seconds += seconds
+  if @seconds < (duration(@phase) else return false) { return false }
+  @phase = @next_phase()
+  @seconds = 0.0
+  true
+}
+
+fn Play.next_phase(self) -> Phase {
+  match (@phase, @round.outcome) {
+    (:dropping(_), :missed(_)) => :ending
+    (:dropping(_), _) => :carrying
+    (:carrying, :building) => :lifting
+    (:carrying, :short) => :ending
+    (:carrying, _) => :biting
+    (:lifting, _) => :strolling
+    (:biting, _) => :ending
+    else => :over
+  }
+}
+
+pub fn Play.collapse(self) -> Collapse? {
+  match @round.outcome {
+    :missed(collapse) | :overloaded(collapse) => collapse
+    else => none
+  }
+}

@@ -1,0 +1,68 @@
+import ./garden
+
+const frame = 1.0 / 60.0
+
+fn first_play() -> Play { Play(garden.lettuces[0].level(), 1.0) }
+
+// Plays to the end, pressing at the first frame whose footing is one of `wanted`.
+fn play_out(edit play: Play, wanted: [Footing]) -> List<Phase> {
+  var phases = List<Phase>()
+  while play.phase != :over {
+    if play.footing() is some(footing) and wanted.has(footing) { play.press() }
+    if play.advance(frame) { phases.push(play.phase) }
+  }
+
+  phases
+}
+
+test "a press before the turtle has arrived is a miss, and goes straight to the ending" {
+  var play = first_play()
+  expect play_out(edit play, [:off]) == [:ending, :over]
+  expect play.collapse()?.joint == 1
+}
+
+test "a second press, while the tower is still landing, does nothing" {
+  var play = first_play()
+  _ = play.advance(1.2)
+  play.press()
+  play.press()
+  expect play.round.tower.stack.size == 2
+}
+
+test "each good drop is carried and lifted, and the last ends in a bite" {
+  var play = first_play()
+  phases = play_out(edit play, [:firm])
+  expect phases[..3] == [:carrying, :lifting, :strolling]
+  expect phases[phases.size - 4..] == [:carrying, :biting, :ending, :over]
+}
+
+test "sharp timing wins three stars on every lettuce, at 60 frames a second" {
+  for lettuce in garden.lettuces {
+    var play = Play(lettuce.level(), lettuce.pace)
+    _ = play_out(edit play, [:firm])
+    expect play.round.stars().count() == 3
+  }
+}
+
+test "the very tips of the flats reach every lettuce, and can't hold one that has any weight" {
+  for lettuce in garden.lettuces {
+    var play = Play(lettuce.level(), lettuce.pace)
+    _ = play_out(edit play, [:shaky, :firm])
+    expect play.round.stars().has_reached
+    expect play.round.stars().has_held == (lettuce.weight == 0)
+  }
+}
+
+test "a flat that's under the line is never a miss, and one that's a centimeter off always is" (
+  waits: List<u8>,
+) {
+  var play = Play(garden.lettuces[3].level(), 1.0)
+  for wait in waits {
+    _ = play.advance(F64(wait) * frame)
+    footing = play.footing() else continue
+    beyond_flat = play.walker().x.abs() - F64(play.round.waiting()[0].half_flat)
+    if beyond_flat < -0.001 { expect footing != :off }
+    if beyond_flat > 1.001 { expect footing == :off }
+    if footing != :off { play.press() }
+  }
+}
