@@ -1,0 +1,123 @@
+// Works out where everything is at one moment of a play. The views only draw what's here.
+import ./balance { load_of }
+import ./play { Play, balance_point }
+import ./pose { Pose, ease, leg_length, mix, on_foot, pile, standing_height }
+import ./round { Round }
+import ./stroll { Step, Stroll }
+import ./turtle { Placed, Turtle }
+
+pub data Scene {
+  turtles: List<Pose>,  // All of the level's, in its order.
+  summit: F64,          // The height at which the top turtle's belly will next come to rest.
+  hook: F64,            // The height of the end of the crane's rope.
+}
+
+pub fn scene_of(play: Play) -> Scene {
+  var scene = match play.phase {
+    :strolling => strolling(play)
+    :dropping(from) => dropping(play, from)
+    :carrying => standing(play, ease(play.progress(), start: 0.2))
+    :lifting => lifting(play)
+    else => standing(play, 1.0)
+  }
+
+  show_strain(edit scene.turtles, play.round)
+  scene
+}
+
+// The height at which a tower hangs, while this turtle strolls under it.
+fn hanging_height(walker: Turtle) -> F64 { standing_height(walker) + 9.0 + 0.2 * F64(walker.size) }
+
+fn summit_on(stack: [Placed], under: Turtle) -> F64 {
+  pile(stack, 0.0, standing_height(under))[0].y
+}
+
+// The first of these turtles is where its stroll begins, and the rest wait in line behind it.
+fn queue(turtles: [Turtle], pace: F64) -> List<Pose> {
+  var poses = List<Pose>()
+  for turtle in turtles {
+    x = if poses.last() is some(ahead) {
+      ahead.x - F64(ahead.turtle.mouth() + turtle.mouth()) - 3.0
+    } else {
+      Stroll(turtle, pace).from
+    }
+
+    poses.push(on_foot(turtle, x))
+  }
+
+  poses
+}
+
+fn strolling(play: Play) -> Scene {
+  (stack, waiting, step) = (play.round.tower.stack, play.round.waiting(), play.walker())
+  hook = hanging_height(waiting[0])
+  var line = queue(waiting, play.pace)
+  line[0] = on_foot(waiting[0], step.x, facing: step.facing)
+  turtles = pile(stack, balance_point(stack), hook) + line
+  Scene { turtles, summit: summit_on(stack, waiting[0]), hook }
+}
+
+// The stack that the latest drop made, whether or not it stood.
+fn landed(play: Play) -> List<Placed> { play.collapse()?.stack else play.round.tower.stack }
+
+// The latest drop's stack on the ground, with its own place `origin` on the plumb line.
+fn on_the_ground(play: Play, origin: F64) -> Scene {
+  stack = landed(play)
+  last = stack.size - 1
+  line = queue(play.round.level.turtles[last..], play.pace)
+  var turtles = pile(stack, origin, leg_length(stack[last].turtle)) + line[1..]
+  turtles[last].is_on_foot = true
+  Scene { summit: turtles[0].y, turtles, hook: hanging_height(stack[last].turtle) }
+}
+
+fn origin_at_drop(play: Play) -> F64 {
+  stack = landed(play)
+  balance_point(stack[..stack.size - 1])
+}
+
+fn dropping(play: Play, from: Step) -> Scene {
+  var scene = on_the_ground(play, origin_at_drop(play))
+  (last, part) = (landed(play).size - 1, play.progress())
+  left_to_fall = (scene.hook - scene.turtles[last - 1].y) * (1.0 - part * part)
+  for i in 0..last { scene.turtles[i].y += left_to_fall }
+  edit walker = scene.turtles[last]
+  walker.x = mix(from.x, walker.x, part)
+  walker.facing = mix(from.facing, 1.0, part)
+  scene
+}
+
+// The tower once it has been carried `part` of the way. It stops early if it gets to the lettuce.
+fn standing(play: Play, part: F64) -> Scene {
+  round = play.round
+  carried_to = max(balance_point(round.tower.stack), -F64(round.level.distance))
+  on_the_ground(play, mix(origin_at_drop(play), carried_to, part))
+}
+
+// The tower goes up first, and then the line of turtles moves along under it.
+fn lifting(play: Play) -> Scene {
+  (stack, waiting) = (play.round.tower.stack, play.round.waiting())
+  before = standing(play, 1.0)
+  (raised, moved) = (ease(play.progress(), end: 0.6), ease(play.progress(), start: 0.15))
+  hook = mix(before.turtles[stack.size - 1].y, hanging_height(waiting[0]), raised)
+
+  var turtles = pile(stack, balance_point(stack), hook) + queue(waiting, play.pace)
+  for i in stack.size..turtles.size { turtles[i].x = mix(before.turtles[i].x, turtles[i].x, moved) }
+  summit = mix(before.summit, summit_on(stack, waiting[0]), ease(play.progress()))
+  Scene { turtles, summit, hook }
+}
+
+// A turtle whose joint won't bear the lettuce knows it.
+fn show_strain(edit turtles: [Pose], round: Round) {
+  stack = round.tower.stack
+  for joint in 1..stack.size {
+    if not load_of(stack[..joint], round.lettuce).rests_on(stack[joint]) {
+      turtles[joint].mood = :nervous
+    }
+  }
+}
+
+// How much of the front of the walker's flat is shaky. If it's negative, it's the back that is.
+pub fn shaky_length(round: Round) -> F64 {
+  laden = load_of(round.tower.stack, round.lettuce)
+  F64(laden.moment) / F64(laden.weight) - balance_point(round.tower.stack)
+}
