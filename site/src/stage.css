@@ -1,0 +1,13 @@
+/* The scenery spills out of this box, and fills the window behind the bars above and below it. */
+.stage { width: 100%; height: 100%; overflow: visible; user-select: none }
+
+.firm-part { fill: var(--firm); stroke: var(--ink); stroke-width: 0.4 }
+.shaky-part { fill: var(--shaky) }
+.stripes { stroke: var(--ink); stroke-dasharray: 0.4 0.8; opacity: 0.55 }
+
+.plumb.firm { color: var(--firm) }
+.plumb.shaky { color: var(--shaky) }
+.plumb.off { color: var(--off) }
+.cord { stroke: currentColor; stroke-width: 2px; stroke-dasharray: 4 4; vector-effect: non-scaling-stroke }
+.bob { fill: currentColor; stroke: var(--ink); stroke-width: 0.45; stroke-linejoin: round }
+.off .bob { fill: var(--ink); stroke: currentColor }

@@ -1,0 +1,95 @@
+// Draws a turtle. Each is drawn as if its size were 10, with its belly on y = 0, and then scaled.
+import ./pose { Mood, Pose, shell_height }
+import ./turtle { Breed }
+
+// The children are drawn on the turtle, in the same measure.
+pub view TurtleArt(pose: Pose, children: view()) {
+  turtle = pose.turtle
+  scale = F64(turtle.size) / 10.0
+  height = shell_height(turtle) / scale
+  flat = F64(turtle.half_flat) / scale
+
+  <g
+    class="turtle {turtle.breed.name}"
+    transform="translate({pose.x} {-pose.y}) rotate({pose.tilt.to_degrees()}) scale({scale})"
+  >
+    // A shell is the same at both ends, so only what sticks out of it has to turn round.
+    <g transform="scale({pose.facing} 1)">
+      <path class="skin" d="M-9 -2.4Q-12 -1.6 -13.4 -3Q-12.6 0 -8 -.2Z"/>
+      <Legs pose={pose}/>
+      <Head mood={pose.mood} scale={0.82 + 0.55 / (scale * scale)}/>
+    </g>
+    <Shell breed={turtle.breed} height={height} flat={flat}/>
+    <text class="weight" y={-0.5 * height + 0.4}>"{turtle.weight.with_commas()}"</text>
+    children()
+  </g>
+}
+
+view Legs(pose: Pose) {
+  // The legs swing by the distance walked, so they stop when the turtle does.
+  swing = 24.0 * (pose.x * 9.0 / F64(pose.turtle.size)).sin_full_range()
+
+  if pose.is_on_foot {
+    <g class="far"><Leg x={-3.4} angle={-swing}/><Leg x={3.6} angle={swing}/></g>
+    <Leg x={-5.2} angle={swing}/>
+    <Leg x={5.0} angle={-swing}/>
+  } else {
+    <g class.flailing={pose.mood == :startled}>
+      <Leg x={-7.6} angle={52.0}/>
+      <Leg x={7.4} angle={-48.0}/>
+    </g>
+  }
+}
+
+view Leg(x: F64, angle: F64) {
+  <g transform="translate({x} -1) rotate({angle})">
+    <path class="skin leg" d="M-1.5 -.6V2.7Q-1.5 3.7 -.5 3.7H1.1Q2.1 3.7 1.5 2.4V-.6Z"/>
+  </g>
+}
+
+// Smaller turtles have bigger heads for their size, which is what `scale` is for.
+view Head(mood: Mood, scale: F64) {
+  <g class="head {mood.name}" transform="translate(9 -1.4) scale({scale})">
+    <path
+      class="skin"
+      d="M-3 -1.2Q0 -1 .3 -3A2.9 2.7 0 0 1 5.3 -4.2Q7 -2.6 5.9 -1.1Q5 0 3.2 -.1Q1.6 1.5 -3 1.2Z"
+    />
+    <circle class="cheek" cx="2.7" cy="-1.7" r=".7"/>
+    if mood == :happy {
+      <path class="line" d="M2.8 -3Q3.6 -4.1 4.4 -3M3.9 -1.7Q5 -.6 6 -1.8"/>
+    } else {
+      <g class="eye">
+        <circle cx="3.6" cy="-3.3" r={if mood == :calm { 0.95 } else { 1.2 }} fill="white"/>
+        <circle class="pupil" cx="3.85" cy="-3.3" r={if mood == :calm { 0.6 } else { 0.4 }}/>
+      </g>
+      match mood {
+        :startled => <ellipse class="pupil" cx="5" cy="-1.4" rx=".5" ry=".65"/>
+        :nervous => {
+          <path class="line" d="M4 -1.2l.6 -.4l.6 .4l.7 -.4"/>
+          <path class="sweat" d="M6.6 -6.6Q8.2 -4.4 6.6 -4.2Q5 -4.4 6.6 -6.6Z"/>
+        }
+        else => <path class="line" d="M4.2 -1.5Q5.1 -1 6 -1.6"/>
+      }
+    }
+  </g>
+}
+
+view Shell(breed: Breed, height: F64, flat: F64) {
+  (top, waist, plate) = (-height, -0.52 * height, 0.5 * flat)
+  side = 7.6 + 0.16 * flat
+
+  <path class="shell" d="M-10 -1Q-9.8 {0.7 * top} {-flat} {top}H{flat}Q9.8 {0.7 * top} 10 -1Z"/>
+  <path
+    class="scute"
+    d="M{-plate} {top}L{-plate - 1.6} {waist}L{-plate} -1H{plate}L{plate + 1.6} {waist}L{plate} {top}Z"
+  />
+  <path class="seam" d="M{-plate - 1.6} {waist}H{-side}M{plate + 1.6} {waist}H{side}"/>
+  if breed == :snapper {
+    <path
+      class="rim"
+      d="M-9.6 -1.4l-1.7 -1.7l2 -.2l-1 -2l2 .4M9.6 -1.4l1.7 -1.7l-2 -.2l1 -2l-2 .4"
+    />
+  }
+  <rect class="rim" x="-10.4" y="-1.5" width="20.8" height="1.5" rx=".75"/>
+  <rect class="flat" x={-flat} y={top} width={2.0 * flat} height=".8"/>
+}
