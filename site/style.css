@@ -19,7 +19,7 @@ main {
   inset: 0;
   overflow: clip;
   color: var(--cream);
-  background: linear-gradient(#181440, #3b2a72 42%, #8f4a8c 72%, #e98a7a);
+  background: linear-gradient(#191545, #282063 55%, #120e30);
 }
 
 .world { position: absolute; inset: 3.5rem 0 4.5rem }

@@ -1,9 +1,11 @@
 // Turtles from Below: a tower that's built from the top down.
 import ./game
+import ./sky { Starfield }
 import ./stage { Stage }
 
 view Page() {
   <main class="dark">
+    <Starfield/>
     <div class="world"><Stage/></div>
     <DropButton/>
   </main>

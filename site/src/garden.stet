@@ -5,7 +5,8 @@ import ./level { Level, lettuce_load }
 import ./tower { Footing, Tower }
 import ./turtle { Breed, Placed, Turtle }
 
-const tiny_turtle = Turtle { size: 12, half_flat: 8, weight: 4 }
+const tiny_turtle = Turtle { size: 10, half_flat: 6, weight: 4 }
+const first_walker_size = 15
 const growth = 3
 
 // `greed` is the lettuce's distance, as a percentage of how far a flawless player would lean the
@@ -122,7 +123,7 @@ fn line_up(breeds: [Breed]) -> List<Turtle> {
   var turtles: List<Turtle> = [tiny_turtle]
   for i, breed in breeds {
     (flat_percent, weight_percent) = build(breed)
-    size = turtles[i].size + growth
+    size = first_walker_size + i * growth
     carried = turtles.sum(turtle => turtle.weight)
     weight = max(carried * weight_percent / 100, turtles[i].weight + 1)
     turtles.push(Turtle { breed, size, half_flat: size * flat_percent / 100, weight })

@@ -18,7 +18,7 @@ fn day(days_on: Int) -> Date {
 test "the first level is as worked out by hand" {
   level = lettuces[0].level()
   expect level.turtles.map(turtle => turtle.weight) == [4, 5, 9, 18, 36, 72, 144]
-  expect level.turtles.map(turtle => turtle.half_flat) == [8, 11, 13, 15, 18, 20, 22]
+  expect level.turtles.map(turtle => turtle.half_flat) == [6, 11, 13, 15, 18, 20, 22]
 
   // Turtles at -11, -19, -27, -37 and -48 lean the tower 5522 / 144, and 80% of 38 is 30.
   expect level.distance == 30

@@ -9,6 +9,7 @@ import ./turtle { Placed, Turtle }
 pub data Scene {
   turtles: List<Pose>,  // All of the level's, in its order.
   summit: F64,          // The height at which the top turtle's belly will next come to rest.
+  lettuce: F64,         // The moon keeps its lettuce level with the top turtle, as near as it can.
   hook: F64,            // The height of the end of the crane's rope.
 }
 
@@ -54,7 +55,7 @@ fn strolling(play: Play) -> Scene {
   var line = queue(waiting, play.pace)
   line[0] = on_foot(waiting[0], step.x, facing: step.facing)
   turtles = pile(stack, balance_point(stack), hook) + line
-  Scene { turtles, summit: summit_on(stack, waiting[0]), hook }
+  Scene { lettuce: turtles[0].y, turtles, summit: summit_on(stack, waiting[0]), hook }
 }
 
 // The stack that the latest drop made, whether or not it stood.
@@ -67,7 +68,8 @@ fn on_the_ground(play: Play, origin: F64) -> Scene {
   line = queue(play.round.level.turtles[last..], play.pace)
   var turtles = pile(stack, origin, leg_length(stack[last].turtle)) + line[1..]
   turtles[last].is_on_foot = true
-  Scene { summit: turtles[0].y, turtles, hook: hanging_height(stack[last].turtle) }
+  (summit, hook) = (turtles[0].y, hanging_height(stack[last].turtle))
+  Scene { turtles, summit, lettuce: summit + hook - standing_height(stack[last].turtle), hook }
 }
 
 fn origin_at_drop(play: Play) -> F64 {
@@ -90,7 +92,9 @@ fn dropping(play: Play, from: Step) -> Scene {
 fn standing(play: Play, part: F64) -> Scene {
   round = play.round
   carried_to = max(balance_point(round.tower.stack), -F64(round.level.distance))
-  on_the_ground(play, mix(origin_at_drop(play), carried_to, part))
+  var scene = on_the_ground(play, mix(origin_at_drop(play), carried_to, part))
+  scene.lettuce = mix(scene.lettuce, scene.summit, part)
+  scene
 }
 
 // The tower goes up first, and then the line of turtles moves along under it.
@@ -103,7 +107,7 @@ fn lifting(play: Play) -> Scene {
   var turtles = pile(stack, balance_point(stack), hook) + queue(waiting, play.pace)
   for i in stack.size..turtles.size { turtles[i].x = mix(before.turtles[i].x, turtles[i].x, moved) }
   summit = mix(before.summit, summit_on(stack, waiting[0]), ease(play.progress()))
-  Scene { turtles, summit, hook }
+  Scene { lettuce: turtles[0].y, turtles, summit, hook }
 }
 
 // A turtle whose joint won't bear the lettuce knows it.

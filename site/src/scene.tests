@@ -44,7 +44,7 @@ test "a hanging tower's balance point is drawn on the plumb line" {
 }
 
 test "the shaky end of a flat is as long as the lettuce would move the balance point" {
-  // A lettuce of 4, held 18 ahead of a turtle of 4, moves it by 9.
-  expect shaky_length(Round(garden.lettuces[5].level())) == 9.0
+  // A lettuce of 4, held 15 ahead of a turtle of 4, moves it by 7.5.
+  expect shaky_length(Round(garden.lettuces[5].level())) == 7.5
   expect shaky_length(Round(garden.lettuces[0].level())) == 0.0
 }

@@ -11,3 +11,5 @@
 .cord { stroke: currentColor; stroke-width: 2px; stroke-dasharray: 4 4; vector-effect: non-scaling-stroke }
 .bob { fill: currentColor; stroke: var(--ink); stroke-width: 0.45; stroke-linejoin: round }
 .off .bob { fill: var(--ink); stroke: currentColor }
+
+.fishing-line { stroke: var(--cream); stroke-width: 1px; opacity: 0.7; vector-effect: non-scaling-stroke }

@@ -1,5 +1,8 @@
 // The picture of the game.
 import ./game
+import ./land { Land }
+import ./lettuce_art { LettuceArt, lettuce_radius }
+import ./sky { Crane, Moon }
 import ./pose { Pose, shell_height }
 import ./scene { Scene, scene_of, shaky_length }
 import ./tower { Footing }
@@ -7,12 +10,16 @@ import ./turtle_art { TurtleArt }
 
 live moment = scene_of(game.current)
 
+// The crane and the moon stay above the tower, and grow a little so that they don't dwindle away.
+live overhead = 43.0 + 1.08 * @moment.summit
+live sky_scale = 0.85 + @moment.summit / 320.0
+
 // The part of the world that has to be in sight. It grows with the tower, and a window of another
 // shape shows more around it.
 fn view_box(summit: F64, distance: Int) -> Text {
-  (left, right) = (-54.0 - 0.2 * summit, F64(distance) + 52.0 + 0.08 * summit)
-  top = 56.0 + 1.1 * summit
-  "{left} {-top} {right - left} {1.16 * top}"
+  (left, right) = (-58.0 - 0.2 * summit, F64(distance) + 50.0 + 0.12 * summit)
+  (top, bottom) = (70.0 + 1.15 * summit, 30.0 + 0.06 * summit)
+  "{left} {-top} {right - left} {top + bottom}"
 }
 
 pub view Stage() {
@@ -20,6 +27,9 @@ pub view Stage() {
   walker = round.tower.stack.size
 
   <svg class="stage" viewBox={view_box(@moment.summit, round.level.distance)} aria-hidden="true">
+    <Land/>
+    <Crane y={-@overhead} scale={@sky_scale} hook={-@moment.hook}/>
+    <Angler/>
     <g class="turtles">
       // Each turtle is drawn over the one below it, where its legs dangle.
       for i in reverse 0..@moment.turtles.size {
@@ -34,6 +44,16 @@ pub view Stage() {
       <PlumbLine scene={@moment} walker={@moment.turtles[walker]} footing={footing}/>
     }
   </svg>
+}
+
+view Angler() {
+  level = game.current.round.level
+  x = F64(level.distance + level.turtles[0].mouth()) + lettuce_radius - 1.0
+  y = -@moment.lettuce - 3.0
+
+  <Moon x={x} y={-@overhead - 8.0} scale={@sky_scale}/>
+  <path class="fishing-line" d="M{x} {-@overhead - 8.0}V{y}"/>
+  <g class="prize" transform="translate({x} {y})"><LettuceArt hue={game.lettuce.hue}/></g>
 }
 
 // Lights up the walker's flat, with stripes over the end that wouldn't bear the lettuce.

@@ -17,7 +17,7 @@ pub view TurtleArt(pose: Pose, children: view()) {
     <g transform="scale({pose.facing} 1)">
       <path class="skin" d="M-9 -2.4Q-12 -1.6 -13.4 -3Q-12.6 0 -8 -.2Z"/>
       <Legs pose={pose}/>
-      <Head mood={pose.mood} scale={0.82 + 0.55 / (scale * scale)}/>
+      <Head mood={pose.mood} scale={0.84 + 0.34 / (scale * scale)}/>
     </g>
     <Shell breed={turtle.breed} height={height} flat={flat}/>
     <text class="weight" y={-0.5 * height + 0.4}>"{turtle.weight.with_commas()}"</text>
@@ -30,7 +30,7 @@ view Legs(pose: Pose) {
   swing = 24.0 * (pose.x * 9.0 / F64(pose.turtle.size)).sin_full_range()
 
   if pose.is_on_foot {
-    <g class="far"><Leg x={-3.4} angle={-swing}/><Leg x={3.6} angle={swing}/></g>
+    <g class="far"><Leg x={-2.8} angle={-swing}/><Leg x={2.6} angle={swing}/></g>
     <Leg x={-5.2} angle={swing}/>
     <Leg x={5.0} angle={-swing}/>
   } else {
