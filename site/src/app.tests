@@ -5,17 +5,17 @@ with test_tabs
 
 test "one tiny turtle hangs on the plumb line, and the rest wait their turn" {
   tab = open_tab("/")
-  expect tab.texts(css(".weight")) == ["144", "72", "36", "18", "9", "5", "4"]
+  expect tab.texts(css(".weight")) == ["330", "150", "68", "31", "14", "8", "4"]
   expect place_of(tab, 0).0 == 0.0
   expect place_of(tab, 0).1 > place_of(tab, 1).1 + 15.0
 }
 
-test "a drop on the tip of the first flat leans the top turtle out by five ninths of it" {
+test "a drop on the tip of the first flat leans the top turtle out by two thirds of it" {
   tab = open_tab("/")
   drop_when(tab, "firm")
   wait(2s)
-  expect place_of(tab, 0).0.is_near(11.0 * 5.0 / 9.0, 0.001)
-  expect place_of(tab, 1).0.is_near(-11.0 * 4.0 / 9.0, 0.001)
+  expect place_of(tab, 0).0.is_near(8.0, 0.001)
+  expect place_of(tab, 1).0.is_near(-4.0, 0.001)
 }
 
 test "the tower drops as the pointer goes down, and not again when it comes up" {

@@ -113,10 +113,10 @@ pub fn Lettuce.level(self) -> Level {
 
 // A breed's flat, as a percentage of its shell, and its weight, as one of the tower that it gets.
 table build(breed: Breed) -> (Int, Int) {
-  :box     => (76, 100)
-  :pancake => (88, 70)
-  :dome    => (56, 160)
-  :snapper => (72, 120)
+  :box     => (84, 120)
+  :pancake => (92, 90)
+  :dome    => (64, 190)
+  :snapper => (80, 140)
 }
 
 fn line_up(breeds: [Breed]) -> List<Turtle> {
@@ -125,7 +125,7 @@ fn line_up(breeds: [Breed]) -> List<Turtle> {
     (flat_percent, weight_percent) = build(breed)
     size = first_walker_size + i * growth
     carried = turtles.sum(turtle => turtle.weight)
-    weight = max(carried * weight_percent / 100, turtles[i].weight + 1)
+    weight = max(carried * weight_percent / 100, turtles[i].weight + tiny_turtle.weight)
     turtles.push(Turtle { breed, size, half_flat: size * flat_percent / 100, weight })
   }
 

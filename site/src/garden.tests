@@ -17,11 +17,11 @@ fn day(days_on: Int) -> Date {
 
 test "the first level is as worked out by hand" {
   level = lettuces[0].level()
-  expect level.turtles.map(turtle => turtle.weight) == [4, 5, 9, 18, 36, 72, 144]
-  expect level.turtles.map(turtle => turtle.half_flat) == [6, 11, 13, 15, 18, 20, 22]
+  expect level.turtles.map(turtle => turtle.weight) == [4, 8, 14, 31, 68, 150, 330]
+  expect level.turtles.map(turtle => turtle.half_flat) == [6, 12, 15, 17, 20, 22, 25]
 
-  // Turtles at -11, -19, -27, -37 and -48 lean the tower 5522 / 144, and 80% of 38 is 30.
-  expect level.distance == 30
+  // Turtles at -12, -23, -33, -45 and -58 lean the tower 13201 / 275, and 80% of 48 is 38.
+  expect level.distance == 38
 }
 
 test "each lettuce in the garden can be won with three stars, and hangs further than the last" {

@@ -16,10 +16,10 @@ pub data Pose {
 }
 
 table roundness(breed: Breed) -> F64 {
-  :box     => 0.72
-  :pancake => 0.54
-  :dome    => 0.95
-  :snapper => 0.68
+  :box     => 0.62
+  :pancake => 0.5
+  :dome    => 0.85
+  :snapper => 0.6
 }
 
 pub fn shell_height(turtle: Turtle) -> F64 { F64(turtle.size) * roundness(turtle.breed) }
