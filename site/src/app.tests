@@ -28,3 +28,15 @@ test "the tower drops as the pointer goes down, and not again when it comes up" 
   tab.pointer_up()
   expect tab.count(css(".plumb")) == 1
 }
+
+test "a miss throws the tower into the void, and leaves the turtle that it missed" {
+  tab = open_tab("/")
+  drop_when(tab, "firm")
+  drop_when(tab, "off")
+  wait(500ms)
+  missed = place_of(tab, 2)
+  wait(4s)
+  expect place_of(tab, 2) == missed
+  expect place_of(tab, 0).1 < 0.0 and place_of(tab, 1).1 < 0.0
+  expect tab.count(css(".canopy")) == 2
+}

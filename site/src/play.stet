@@ -6,6 +6,8 @@ import ./stroll { Step, Stroll }
 import ./tower { Collapse, Footing }
 import ./turtle { Placed }
 
+const ending_seconds = 1.6
+
 pub type Phase =
   | strolling
   | dropping(from: Step)
@@ -21,7 +23,7 @@ table duration(phase: Phase) -> F64? {
   :carrying    => 0.8
   :lifting     => 0.9
   :biting      => 0.9
-  :ending      => 1.2
+  :ending      => ending_seconds
   else         => none
 }
 
@@ -93,6 +95,15 @@ fn Play.next_phase(self) -> Phase {
     (:lifting, _) => :strolling
     (:biting, _) => :ending
     else => :over
+  }
+}
+
+// How long ago the round's ending began, or none if it hasn't.
+pub fn Play.since_ending(self) -> F64? {
+  match @phase {
+    :ending => @seconds
+    :over => ending_seconds + @seconds
+    else => none
   }
 }
 

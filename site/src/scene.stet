@@ -3,7 +3,8 @@ import ./balance { load_of }
 import ./play { Play, balance_point }
 import ./pose { Pose, ease, leg_length, mix, on_foot, pile, standing_height }
 import ./round { Round }
-import ./stroll { Step, Stroll }
+import ./stroll { Step, Stroll, edge_of_the_world }
+import ./tumble { tumble }
 import ./turtle { Placed, Turtle }
 
 pub data Scene {
@@ -19,10 +20,11 @@ pub fn scene_of(play: Play) -> Scene {
     :dropping(from) => dropping(play, from)
     :carrying => standing(play, ease(play.progress(), start: 0.2))
     :lifting => lifting(play)
-    else => standing(play, 1.0)
+    :biting => standing(play, 1.0)
+    :ending | :over => ending(play)
   }
 
-  show_strain(edit scene.turtles, play.round)
+  if play.since_ending() is none { show_strain(edit scene.turtles, play.round) }
   scene
 }
 
@@ -108,6 +110,21 @@ fn lifting(play: Play) -> Scene {
   for i in stack.size..turtles.size { turtles[i].x = mix(before.turtles[i].x, turtles[i].x, moved) }
   summit = mix(before.summit, summit_on(stack, waiting[0]), ease(play.progress()))
   Scene { lettuce: turtles[0].y, turtles, summit, hook }
+}
+
+fn ending(play: Play) -> Scene {
+  is_missed = play.round.outcome is :missed(_)
+  var scene = if is_missed {
+    on_the_ground(play, origin_at_drop(play))
+  } else {
+    standing(play, 1.0)
+  }
+
+  if play.collapse() is some(collapse) and play.since_ending() is some(seconds) {
+    tumble(edit scene.turtles, collapse, seconds, edge_of_the_world)
+  }
+
+  scene
 }
 
 // A turtle whose joint won't bear the lettuce knows it.

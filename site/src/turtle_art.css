@@ -20,6 +20,10 @@
   text-rendering: geometricPrecision;
 }
 
+.cords { stroke: var(--cream); stroke-width: 0.2 }
+.canopy { fill: #f0647e; stroke: var(--ink); stroke-width: 0.3; stroke-linejoin: round }
+.panel { fill: var(--cream) }
+
 .pupil { fill: var(--ink) }
 .cheek { fill: #ff8f8f; opacity: 0.5 }
 .line { fill: none; stroke: var(--ink); stroke-width: 0.34; stroke-linecap: round }

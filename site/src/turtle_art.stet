@@ -13,6 +13,9 @@ pub view TurtleArt(pose: Pose, children: view()) {
     class="turtle {turtle.breed.name}"
     transform="translate({pose.x} {-pose.y}) rotate({pose.tilt.to_degrees()}) scale({scale})"
   >
+    if pose.parachute > 0.0 {
+      <g transform="translate(0 {-height}) scale({pose.parachute})"><Parachute/></g>
+    }
     // A shell is the same at both ends, so only what sticks out of it has to turn round.
     <g transform="scale({pose.facing} 1)">
       <path class="skin" d="M-9 -2.4Q-12 -1.6 -13.4 -3Q-12.6 0 -8 -.2Z"/>
@@ -23,6 +26,15 @@ pub view TurtleArt(pose: Pose, children: view()) {
     <text class="weight" y={-0.5 * height + 0.4}>"{turtle.weight.with_commas()}"</text>
     children()
   </g>
+}
+
+view Parachute() {
+  <path class="cords" d="M-10 -10L-3 0M-3.4 -10L-1 0M3.4 -10L1 0M10 -10L3 0"/>
+  <path
+    class="canopy"
+    d="M-10 -10C-10 -21 10 -21 10 -10q-3.3 -2 -6.6 0q-3.4 -2 -6.8 0q-3.3 -2 -6.6 0Z"
+  />
+  <path class="panel" d="M-3.4 -10Q-3.4 -16 0 -18.1Q3.4 -16 3.4 -10q-3.4 -2 -6.8 0Z"/>
 }
 
 view Legs(pose: Pose) {
