@@ -1,4 +1,4 @@
-import test_tabs { css, open_tab, wait }
+import test_tabs { becomes_true, css, open_tab, wait }
 import ./player { drop_when, place_of, wait_for }
 
 with test_tabs
@@ -39,4 +39,26 @@ test "a miss throws the tower into the void, and leaves the turtle that it misse
   expect place_of(tab, 2) == missed
   expect place_of(tab, 0).1 < 0.0 and place_of(tab, 1).1 < 0.0
   expect tab.count(css(".canopy")) == 2
+}
+
+test "a drop says how much it gained, and is perfect only on the very tip" {
+  tab = open_tab("/")
+  drop_when(tab, "firm")
+  wait(500ms)
+  expect tab.texts(css(".landing")) == ["Perfect! +8 cm"]
+
+  // This one is taken 10 behind the line, and the turtle is 14 of the tower's 26.
+  expect becomes_true(10s, () => tab.count(css(".plumb")) == 1 and place_of(tab, 2).0 > -11.0)
+  tab.press("space")
+  wait(500ms)
+  expect tab.texts(css(".landing")) == ["+5 cm"]
+}
+
+test "the last drop carries the top turtle's mouth to the lettuce, and it takes it" {
+  tab = open_tab("/")
+  for _ in 0..5 { drop_when(tab, "firm") }
+  expect tab.count(css(".prize")) == 1 and tab.count(css(".mouthful")) == 0
+  wait(2s)
+  expect place_of(tab, 0).0.is_near(38.0, 0.001)
+  expect tab.count(css(".prize")) == 0 and tab.count(css(".mouthful")) == 1
 }

@@ -6,7 +6,7 @@ import ./stroll { Step, Stroll }
 import ./tower { Collapse, Footing }
 import ./turtle { Placed }
 
-const ending_seconds = 1.6
+const ending_seconds = 1.3
 
 pub type Phase =
   | strolling
@@ -22,16 +22,21 @@ table duration(phase: Phase) -> F64? {
   :dropping(_) => 0.16
   :carrying    => 0.8
   :lifting     => 0.9
-  :biting      => 0.9
+  :biting      => 0.7
   :ending      => ending_seconds
   else         => none
 }
+
+// How a drop went. `gain` is how much further the tower leans for it, and it was perfect if a
+// centimeter more would have been too much.
+pub data Landing { footing: Footing, gain: Int, is_perfect: Bool }
 
 pub type Play {
   pub readonly round: Round,
   pub readonly pace: F64,
   pub readonly phase: Phase = :strolling,
   pub readonly seconds: F64 = 0.0,  // Since the phase began.
+  pub readonly landing: Landing? = none,
 }
   // A turtle only strolls while the round can take another drop.
   claim if @phase is :strolling | :lifting { @round.outcome == :building }
@@ -68,9 +73,12 @@ pub fn Play.press(edit self) {
 
   if @phase != :strolling { return }
   (from, spot) = (@walker(), @spot())
+  (footing, lean) = (@round.footing(spot), @round.tower.lean())
+  is_perfect = footing == :firm and @round.footing(spot - 1) != :firm
   @phase = :dropping(from)
   @seconds = 0.0
   @round.drop(spot)
+  @landing = Landing { footing, gain: @round.tower.lean() - lean, is_perfect }
 }
 
 // Lets time pass, and returns true if that began a new phase.
@@ -105,6 +113,11 @@ pub fn Play.since_ending(self) -> F64? {
     :over => ending_seconds + @seconds
     else => none
   }
+}
+
+// Whether the top turtle has the lettuce in its mouth yet.
+pub fn Play.has_bitten(self) -> Bool {
+  @round.stars().has_reached and @phase is :biting | :ending | :over
 }
 
 pub fn Play.collapse(self) -> Collapse? {

@@ -25,6 +25,11 @@ pub fn scene_of(play: Play) -> Scene {
   }
 
   if play.since_ending() is none { show_strain(edit scene.turtles, play.round) }
+  if play.has_bitten() { scene.turtles[0].mood = :happy }
+  if play.round.outcome == :fed and play.has_bitten() {
+    for edit diner in scene.turtles { diner.mood = :happy }
+  }
+
   scene
 }
 

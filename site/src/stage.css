@@ -13,3 +13,9 @@
 .off .bob { fill: var(--ink); stroke: currentColor }
 
 .fishing-line { stroke: var(--cream); stroke-width: 1px; opacity: 0.7; vector-effect: non-scaling-stroke }
+
+@media (prefers-reduced-motion: no-preference) {
+  .mouthful { transform-origin: -6px 0; animation: munch 0.22s ease-in-out infinite alternate }
+}
+
+@keyframes munch { to { rotate: 7deg; scale: 0.95 } }

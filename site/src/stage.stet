@@ -1,11 +1,13 @@
 // The picture of the game.
+import ./cheers { Crack, LandingNote, Shreds }
 import ./game
 import ./land { Land }
 import ./lettuce_art { LettuceArt, lettuce_radius }
 import ./sky { Crane, Moon }
-import ./pose { Pose, shell_height }
+import ./pose { Pose, shell_height, standing_height }
 import ./scene { Scene, scene_of, shaky_length }
 import ./tower { Footing }
+import ./tumble { pivot_of }
 import ./turtle_art { TurtleArt }
 
 live moment = scene_of(game.current)
@@ -37,12 +39,14 @@ pub view Stage() {
           if i == walker and game.current.phase == :strolling {
             <Target walker={@moment.turtles[i]} shaky={shaky_length(round)}/>
           }
+          if i == 0 and game.current.has_bitten() { <Mouthful/> }
         </TurtleArt>
       }
     </g>
     if game.current.footing() is some(footing) {
       <PlumbLine scene={@moment} walker={@moment.turtles[walker]} footing={footing}/>
     }
+    <Reactions/>
   </svg>
 }
 
@@ -52,8 +56,33 @@ view Angler() {
   y = -@moment.lettuce - 3.0
 
   <Moon x={x} y={-@overhead - 8.0} scale={@sky_scale}/>
-  <path class="fishing-line" d="M{x} {-@overhead - 8.0}V{y}"/>
-  <g class="prize" transform="translate({x} {y})"><LettuceArt hue={game.lettuce.hue}/></g>
+  if game.current.has_bitten() {
+    <path class="fishing-line" d="M{x} {-@overhead - 8.0}v14q3 2 0 4t1 5"/>
+    <g transform="translate({x} {y})"><Shreds hue={game.lettuce.hue}/></g>
+  } else {
+    <path class="fishing-line" d="M{x} {-@overhead - 8.0}V{y}"/>
+    <g class="prize" transform="translate({x} {y})"><LettuceArt hue={game.lettuce.hue}/></g>
+  }
+}
+
+view Mouthful() {
+  <g transform="translate({14.0 + lettuce_radius} -3)">
+    <g class="mouthful"><LettuceArt hue={game.lettuce.hue}/></g>
+  </g>
+}
+
+view Reactions() {
+  play = game.current
+
+  if play.phase is :carrying | :lifting and play.landing is some(landing) {
+    turtle = play.round.tower.stack[play.round.tower.stack.size - 1].turtle
+    (x, y) = (-1.1 * F64(turtle.size), -standing_height(turtle) - 16.0)
+    <LandingNote landing={landing} x={x} y={y} scale={@sky_scale}/>
+  }
+  if play.since_ending() is not none and play.collapse() is some(collapse) {
+    pivot = pivot_of(collapse, @moment.turtles[collapse.joint])
+    <Crack x={pivot.x} y={-pivot.y} scale={0.7 * @sky_scale}/>
+  }
 }
 
 // Lights up the walker's flat, with stripes over the end that wouldn't bear the lettuce.

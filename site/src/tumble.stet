@@ -12,7 +12,7 @@ const gravity = 150.0
 const parachute_speed = 34.0
 
 // The corner that the turtles tip over. `side` is 1 toward the void, and -1 away from it.
-data Pivot { x: F64, y: F64, side: F64 }
+pub data Pivot { x: F64, y: F64, side: F64 }
 
 // Moves a standing stack's poses to where they are, this long after it gave way.
 pub fn tumble(edit turtles: [Pose], collapse: Collapse, seconds: F64, edge: F64) {
@@ -33,7 +33,7 @@ pub fn overshoot(collapse: Collapse) -> F64 {
   offset - F64(under.turtle.half_flat).copysign(offset)
 }
 
-fn pivot_of(collapse: Collapse, under: Pose) -> Pivot {
+pub fn pivot_of(collapse: Collapse, under: Pose) -> Pivot {
   side = overshoot(collapse).sign()
   x = under.x + side * F64(under.turtle.half_flat)
   Pivot { x, y: under.y + shell_height(under.turtle), side }
