@@ -9,7 +9,8 @@
   --shaky: #ffc23d;
   --off: #ff8a9b;
   --radius: 14px;
-  --font-heading: "Iowan Old Style", "Palatino Linotype", Palatino, Georgia, serif;
+  --font-size: 16px;
+  --font-sans: ui-rounded, "SF Pro Rounded", Nunito, "Trebuchet MS", system-ui, sans-serif;
 }
 
 body { margin: 0; background: var(--ink) }

@@ -1,5 +1,7 @@
 // Turtles from Below: a tower that's built from the top down.
+import ./dashboard { Dashboard }
 import ./game
+import ./result { Result }
 import ./sky { Starfield }
 import ./stage { Stage }
 
@@ -7,7 +9,8 @@ view Page() {
   <main class="dark">
     <Starfield/>
     <div class="world"><Stage/></div>
-    <DropButton/>
+    <Dashboard/>
+    if game.current.phase == :over { <Result/> } else { <DropButton/> }
   </main>
 }
 

@@ -1,17 +1,17 @@
-import test_tabs { becomes_true, css, open_tab, wait }
-import ./player { drop_when, place_of, wait_for }
+import test_tabs { becomes_true, css, wait }
+import ./player { drop_when, open_game, place_of, wait_for }
 
 with test_tabs
 
 test "one tiny turtle hangs on the plumb line, and the rest wait their turn" {
-  tab = open_tab("/")
+  tab = open_game()
   expect tab.texts(css(".weight")) == ["330", "150", "68", "31", "14", "8", "4"]
   expect place_of(tab, 0).0 == 0.0
   expect place_of(tab, 0).1 > place_of(tab, 1).1 + 15.0
 }
 
 test "a drop on the tip of the first flat leans the top turtle out by two thirds of it" {
-  tab = open_tab("/")
+  tab = open_game()
   drop_when(tab, "firm")
   wait(2s)
   expect place_of(tab, 0).0.is_near(8.0, 0.001)
@@ -19,7 +19,7 @@ test "a drop on the tip of the first flat leans the top turtle out by two thirds
 }
 
 test "the tower drops as the pointer goes down, and not again when it comes up" {
-  tab = open_tab("/")
+  tab = open_game()
   wait_for(tab, "firm")
   tab.point_at("Drop the tower", 200.0, 300.0)
   tab.pointer_down()
@@ -30,7 +30,7 @@ test "the tower drops as the pointer goes down, and not again when it comes up" 
 }
 
 test "a miss throws the tower into the void, and leaves the turtle that it missed" {
-  tab = open_tab("/")
+  tab = open_game()
   drop_when(tab, "firm")
   drop_when(tab, "off")
   wait(500ms)
@@ -42,7 +42,7 @@ test "a miss throws the tower into the void, and leaves the turtle that it misse
 }
 
 test "a drop says how much it gained, and is perfect only on the very tip" {
-  tab = open_tab("/")
+  tab = open_game()
   drop_when(tab, "firm")
   wait(500ms)
   expect tab.texts(css(".landing")) == ["Perfect! +8 cm"]
@@ -55,7 +55,8 @@ test "a drop says how much it gained, and is perfect only on the very tip" {
 }
 
 test "the last drop carries the top turtle's mouth to the lettuce, and it takes it" {
-  tab = open_tab("/")
+  set_time_limit(120s)
+  tab = open_game()
   for _ in 0..5 { drop_when(tab, "firm") }
   expect tab.count(css(".prize")) == 1 and tab.count(css(".mouthful")) == 0
   wait(2s)

@@ -18,3 +18,5 @@ task keep_time {
 }
 
 pub fn press() { @current.press() }
+
+pub fn restart() { @current = Play(@lettuce.level(), @lettuce.pace) }

@@ -26,7 +26,7 @@ pub const lettuces: List<Lettuce> = [
   Lettuce {
     id: "little-gem",
     name: "Little Gem",
-    note: "It weighs nothing at all.",
+    note: "This lettuce weighs nothing, so be as greedy as you dare.",
     breeds: [:box, :box, :box, :box, :box, :box],
     weight: 0,
     greed: 80,
@@ -36,7 +36,7 @@ pub const lettuces: List<Lettuce> = [
   Lettuce {
     id: "butterhead",
     name: "Butterhead",
-    note: "Heavy enough to tip a greedy tower.",
+    note: "This lettuce is heavy enough to tip a greedy tower.",
     breeds: [:box, :box, :box, :box, :box, :box, :box],
     weight: 1,
     greed: 84,
@@ -76,7 +76,7 @@ pub const lettuces: List<Lettuce> = [
   Lettuce {
     id: "iceberg",
     name: "Iceberg",
-    note: "As heavy as the turtle who wants it.",
+    note: "This lettuce is as heavy as the turtle who wants it.",
     breeds: [
       :pancake, :box, :snapper, :dome, :pancake, :snapper, :box, :dome, :pancake, :snapper, :dome,
     ],
@@ -96,7 +96,7 @@ pub fn daily(date: Date) -> Lettuce {
   Lettuce {
     id: "daily-{date}",
     name: "Salad of {date}",
-    note: "A new line of turtles every day.",
+    note: "Everyone gets this same line of turtles today.",
     breeds,
     weight: rng.between(1, 3),
     greed: 89,

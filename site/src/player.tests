@@ -1,5 +1,5 @@
 // A player for the page tests, who knows only what the page draws.
-import test_tabs { BrowserTab, becomes_true, css }
+import test_tabs { BrowserTab, becomes_true, css, open_tab, wait }
 
 // Where the turtle with this rank is drawn, as (x, height). The top one's rank is 0.
 pub fn place_of(tab: BrowserTab, rank: Int) -> (F64, F64) {
@@ -19,4 +19,17 @@ pub fn wait_for(tab: BrowserTab, footing: Str) {
 pub fn drop_when(tab: BrowserTab, footing: Str) {
   wait_for(tab, footing)
   tab.press("space")
+}
+
+// Waits for the round to end, and returns the title and the sentence on its card.
+pub fn read_result(tab: BrowserTab) -> List<Text> {
+  wait(3200ms)
+  tab.texts(css(".result h2, .result p"))
+}
+
+// Opens the page with fewer frames, which are enough to catch the tip of a slow turtle's flat.
+pub fn open_game() -> BrowserTab {
+  tab = open_tab("/")
+  tab.set_frame_rate(30)
+  tab
 }

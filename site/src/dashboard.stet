@@ -1,0 +1,25 @@
+// The bar along the bottom: advice, the way still to go, and the turtles that are left.
+import ./game
+import ./words
+
+pub view Dashboard() {
+  live gap = game.current.round.gap()
+  live distance = game.current.round.level.distance
+  live turtles_left = game.current.round.waiting().size
+  live advice: Text = words.advice(game.current, game.lettuce.note)
+
+  <footer>
+    <p class="advice" role="status">{@advice}</p>
+    <div class="gauge">
+      <span class="left">{@turtles_left.with_noun("turtle", "turtles")} " left"</span>
+      <progress
+        aria-label="The way to the lettuce"
+        max={@distance}
+        value={@distance - @gap}
+      ></progress>
+      <span class="gap">
+        if @gap > 0 { "{@gap} cm to go" } else { "Reached!" }
+      </span>
+    </div>
+  </footer>
+}

@@ -1,0 +1,40 @@
+/* The card keeps clear of the tower: beside it in a wide window, and under it in a tall one. */
+.result {
+  position: absolute;
+  top: 50%;
+  left: max(1rem, 50% - 36rem);
+  translate: 0 -60%;
+  display: grid;
+  gap: 0.8rem;
+  width: min(21rem, 42vw);
+  padding: clamp(0.9rem, 3vh, 1.5rem);
+  border: 1px solid #ffffff2b;
+  border-radius: 22px;
+  background: #1c1640f0;
+  box-shadow: 0 18px 50px #0a071f99;
+  text-align: center;
+}
+
+h2 { margin: 0; font-size: clamp(1.3rem, 4vh, 1.8rem) }
+p { margin: 0; color: #d8d1f2; text-wrap: balance }
+.row { justify-content: center }
+
+ul { display: grid; grid-template-columns: repeat(3, 1fr); gap: 0.5rem; margin: 0; padding: 0; list-style: none }
+li { display: grid; justify-items: center; align-content: start; gap: 0.3rem; color: #a59dcb; font-size: 0.85rem; line-height: 1.2 }
+.star { width: 2.3rem; height: 2.3rem; stroke-width: 1.4 }
+.won { color: var(--cream) }
+.won .star { color: var(--shaky); fill: currentColor }
+
+@media (orientation: portrait) {
+  .result { inset: auto 0.75rem 0.75rem; translate: none; gap: 0.6rem; width: auto; max-width: 26rem; margin-inline: auto; padding: 1rem; background: #1c1640 }
+  .star { width: 1.7rem; height: 1.7rem }
+}
+
+@media (prefers-reduced-motion: no-preference) {
+  .result { animation: appear 0.25s ease-out }
+  .won .star { animation: appear 0.35s 0.15s cubic-bezier(0.3, 2, 0.6, 1) backwards }
+  li:nth-child(2) .star { animation-delay: 0.35s }
+  li:nth-child(3) .star { animation-delay: 0.55s }
+}
+
+@keyframes appear { from { opacity: 0; scale: 0.7 } }

@@ -1,0 +1,54 @@
+import test_tabs { css, wait }
+import ./player { drop_when, open_game, place_of, read_result, wait_for }
+
+with test_tabs
+
+test "five perfect drops win the first lettuce, and the dashboard counts them down" {
+  set_time_limit(120s)
+  tab = open_game()
+  var readings = [tab.texts(css(".gauge span"))].list()
+  for _ in 0..5 {
+    drop_when(tab, "firm")
+    readings.push(tab.texts(css(".gauge span")))
+  }
+
+  expect readings == [
+    ["6 turtles left", "38 cm to go"],
+    ["5 turtles left", "30 cm to go"],
+    ["4 turtles left", "22 cm to go"],
+    ["3 turtles left", "13 cm to go"],
+    ["2 turtles left", "2 cm to go"],
+    ["1 turtle left", "Reached!"],
+  ]
+  expect read_result(tab) == ["Lunch is served!", "A tower of 6 turtles leaned out 38 cm."]
+  expect tab.count(css(".result .won")) == 3
+}
+
+test "a press that's far too early says by how much, and Space starts again" {
+  tab = open_game()
+
+  // The turtle sets out 28.6 behind the line, which is taken as 28, and its flat reaches 12.
+  tab.press("space")
+  expect read_result(tab) == ["Turtles overboard!", "The tower missed the flat by 16 cm."]
+  expect tab.count(css(".result li")) == 0
+
+  tab.press("space")
+  expect tab.count(css(".result")) == 0 and tab.is_focused("Drop the tower")
+  wait(500ms)
+  expect tab.count(css(".plumb")) == 1 and place_of(tab, 0).0 == 0.0
+}
+
+test "timid drops use up the turtles" {
+  set_time_limit(120s)
+  tab = open_game()
+  for _ in 0..6 {
+    wait_for(tab, "firm")
+    wait(600ms)
+    tab.press("space")
+  }
+
+  gap = tab.texts(css(".gap"))[0].strip_suffix(" to go") else ""
+  expect read_result(tab)
+    == ["Out of turtles", "The lettuce is still {gap} away. Drop nearer the front of each flat."]
+  expect gap == "{(38.0 - place_of(tab, 0).0).ceil()} cm"
+}
