@@ -1,6 +1,7 @@
 // Draws a head of lettuce around (0, 0).
 
-pub const lettuce_radius = 7.0
+// How far the middle of a lettuce is from a mouth that can just bite it.
+pub const lettuce_radius = 7.5
 
 pub view LettuceArt(hue: Int) {
   <g stroke="hsl({hue} 55% 18%)" stroke-width=".4" stroke-linejoin="round" stroke-linecap="round">

@@ -125,7 +125,11 @@ fn ending(play: Play) -> Scene {
     standing(play, 1.0)
   }
 
-  if play.collapse() is some(collapse) and play.since_ending() is some(seconds) {
+  seconds = play.since_ending() else 0.0
+
+  // The crane has no more to lift, and winds in its rope.
+  scene.hook = mix(scene.hook, scene.summit + 32.0, ease(seconds))
+  if play.collapse() is some(collapse) {
     tumble(edit scene.turtles, collapse, seconds, edge_of_the_world)
   }
 

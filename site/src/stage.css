@@ -12,7 +12,7 @@
 .bob { fill: currentColor; stroke: var(--ink); stroke-width: 0.45; stroke-linejoin: round }
 .off .bob { fill: var(--ink); stroke: currentColor }
 
-.fishing-line { stroke: var(--cream); stroke-width: 1px; opacity: 0.7; vector-effect: non-scaling-stroke }
+.fishing-line { fill: none; stroke: var(--cream); stroke-width: 1px; opacity: 0.7; vector-effect: non-scaling-stroke }
 
 @media (prefers-reduced-motion: no-preference) {
   .mouthful { transform-origin: -6px 0; animation: munch 0.22s ease-in-out infinite alternate }

@@ -52,7 +52,7 @@ pub view Stage() {
 
 view Angler() {
   level = game.current.round.level
-  x = F64(level.distance + level.turtles[0].mouth()) + lettuce_radius - 1.0
+  x = F64(level.distance + level.turtles[0].mouth()) + lettuce_radius
   y = -@moment.lettuce - 3.0
 
   <Moon x={x} y={-@overhead - 8.0} scale={@sky_scale}/>
@@ -66,7 +66,9 @@ view Angler() {
 }
 
 view Mouthful() {
-  <g transform="translate({14.0 + lettuce_radius} -3)">
+  top = game.current.round.level.turtles[0]
+
+  <g transform="scale({10.0 / F64(top.size)}) translate({F64(top.mouth()) + lettuce_radius} -3)">
     <g class="mouthful"><LettuceArt hue={game.lettuce.hue}/></g>
   </g>
 }

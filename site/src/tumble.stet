@@ -9,7 +9,7 @@ const flying_seconds = 0.45
 const slowing_seconds = 0.4
 const tipping_angle = 0.4
 const gravity = 150.0
-const parachute_speed = 34.0
+const parachute_speed = 26.0
 
 // The corner that the turtles tip over. `side` is 1 toward the void, and -1 away from it.
 pub data Pivot { x: F64, y: F64, side: F64 }
@@ -50,11 +50,12 @@ fn tip(edit faller: Pose, pivot: Pivot, angle: F64) {
 // The higher up a turtle was, the further it's thrown.
 fn fly(edit faller: Pose, pivot: Pivot, seconds: F64, edge: F64) {
   (flown, drifted) = (min(seconds, flying_seconds), max(seconds - flying_seconds, 0.0))
-  throw = 2.4 * F64(faller.turtle.size) + 0.75 * max(faller.y - pivot.y, 0.0)
+  height = max(faller.y - pivot.y, 0.0)
+  (throw, loft) = (2.6 * F64(faller.turtle.size) + 1.5 * height, 2.2 * height)
   ends_over_land = faller.x + pivot.side * throw * (flying_seconds + slowing_seconds) < edge
   slowing = slowing_seconds * (1.0 - (-drifted / slowing_seconds).exp())
   faller.x += pivot.side * throw * (flown + slowing)
-  faller.y -= 0.5 * gravity * flown * flown + parachute_speed * (drifted + slowing)
+  faller.y += loft * flown - 0.5 * gravity * flown * flown - parachute_speed * (drifted + slowing)
 
   sway = 0.12 * (3.0 * drifted + F64(faller.turtle.size)).sin_full_range()
   faller.parachute = ease(drifted, end: 0.3)

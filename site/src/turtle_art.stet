@@ -47,8 +47,8 @@ view Legs(pose: Pose) {
     <Leg x={5.0} angle={-swing}/>
   } else {
     <g class.flailing={pose.mood == :startled}>
-      <Leg x={-7.6} angle={52.0}/>
-      <Leg x={7.4} angle={-48.0}/>
+      <Leg x={-6.6} angle={62.0}/>
+      <Leg x={4.2} angle={-52.0}/>
     </g>
   }
 }
