@@ -1,16 +1,22 @@
 // Turtles from Below: a tower that's built from the top down.
 import ./dashboard { Dashboard }
 import ./game
+import ./menu { Menu }
 import ./result { Result }
 import ./sky { Starfield }
 import ./stage { Stage }
+import ./toolbar { Toolbar }
 
 view Page() {
   <main class="dark">
     <Starfield/>
     <div class="world"><Stage/></div>
+    <Toolbar/>
     <Dashboard/>
     if game.current.phase == :over { <Result/> } else { <DropButton/> }
+    if game.dialog == :menu {
+      <Menu on.choose={game.start(value)} on.close={game.close_dialog()}/>
+    }
   </main>
 }
 

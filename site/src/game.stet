@@ -1,14 +1,26 @@
-// The game that's being played, and the clock that moves it.
+// The game that's being played, the clock that moves it, and what's kept from one visit to the
+// next.
+import locale
+import storage
 import ./garden { Lettuce }
 import ./play { Play }
+import ./records { Records }
 
 // A hidden tab gets no frames, so a long gap between two counts as only this many milliseconds.
 const longest_frame = 50.0
 
-pub var lettuce: Lettuce = garden.lettuces[0]
+live saved = storage.slot("records", Records {})
+
+pub var lettuce: Lettuce = @saved.value.first_unreached() else todays_salad()
 pub var current = Play(@lettuce.level(), @lettuce.pace)
 
+// The game stands still while a dialog is open.
+pub type Dialog = menu
+pub var dialog: Dialog? = none
+
 task keep_time {
+  run while @dialog is none
+
   var last_frame = await Window.next_frame()
   loop {
     now = await Window.next_frame()
@@ -17,6 +29,32 @@ task keep_time {
   }
 }
 
-pub fn press() { @current.press() }
+// Stars are saved at the press that wins them, so they're safe if the player leaves before the
+// bite.
+pub fn press() {
+  @current.press()
+  (id, stars) = (copy @lettuce.id, @current.round.stars().count())
+  if stars > best_stars(@lettuce) { @saved.change(it => it.add(id, stars)) }
+}
 
-pub fn restart() { @current = Play(@lettuce.level(), @lettuce.pace) }
+pub fn start(chosen: Lettuce) {
+  @lettuce = chosen
+  @current = Play(chosen.level(), chosen.pace)
+  close_dialog()
+}
+
+pub fn restart() { start(@lettuce) }
+
+pub fn open_dialog(chosen: Dialog) { @dialog = chosen }
+
+// The focus goes back to the game, so that the next Space doesn't open the dialog again.
+pub fn close_dialog() {
+  @dialog = none
+  Window.focus(if @current.phase == :over { "carry-on" } else { "drop" })
+}
+
+pub fn best_stars(of: Lettuce) -> Int { @saved.value.best(of.id) }
+
+pub fn todays_salad() -> Lettuce {
+  garden.daily(locale.local_date(Clock.now()) else panic("the browser has no time zone"))
+}

@@ -87,6 +87,11 @@ pub const lettuces: List<Lettuce> = [
   },
 ]
 
+// The lettuce that follows this one in the garden.
+pub fn Lettuce.next(self) -> Lettuce? {
+  lettuces.get((try lettuces.find_where(other => other.id == @id)) + 1)
+}
+
 // Everyone gets the same lettuce on the same date.
 pub fn daily(date: Date) -> Lettuce {
   var rng = random.new(date.year * 10_000 + date.month * 100 + date.day)

@@ -33,3 +33,8 @@ pub fn open_game() -> BrowserTab {
   tab.set_frame_rate(30)
   tab
 }
+
+pub fn choose(tab: BrowserTab, name: Str) {
+  tab.click(css(".chooser"))
+  tab.click(css(".dish strong", text: name))
+}

@@ -18,11 +18,25 @@ pub view Result() {
       </ul>
     }
     <div class="row">
-      <button class="primary" autofocus aria-describedby="detail" on.click={game.restart()}>
-        "Try again"
-      </button>
+      if stars.has_reached {
+        <button on.click={game.restart()}>"Play again"</button>
+        if game.lettuce.next() is some(next) {
+          <CarryOn on.click={game.start(next)}>"Next: {next.name}"</CarryOn>
+        } else {
+          <CarryOn on.click={game.open_dialog(:menu)}>"More lettuces"</CarryOn>
+        }
+      } else {
+        <CarryOn on.click={game.restart()}>"Try again"</CarryOn>
+      }
     </div>
   </section>
+}
+
+// This has the focus, so a game can be played with Space alone.
+view CarryOn(children: view(), ...button) {
+  <button id="carry-on" class="primary" autofocus aria-describedby="verdict detail" ...>
+    children()
+  </button>
 }
 
 view Goal(label: Str, is_won: Bool) {

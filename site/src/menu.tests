@@ -1,0 +1,84 @@
+import test_tabs { BrowserTab, css, wait }
+import ./player { choose, drop_when, open_game, place_of, read_result }
+
+with test_tabs
+
+fn open_with(saved: Str) -> BrowserTab {
+  tab = open_game()
+  tab.store(:local, "records", saved)
+  tab.reload()
+  tab
+}
+
+fn stars_shown(tab: BrowserTab) -> List<Int> {
+  tab.click(css(".chooser"))
+  shown = List.filled_by(7, i => tab.count(css(".dish:nth-child({i + 1}) .won")))
+  tab.click("Close")
+  shown
+}
+
+test "choosing a lettuce starts its round, and hands the keys to the game" {
+  tab = open_game()
+  drop_when(tab, "firm")
+  tab.click(css(".chooser"))
+  expect tab.texts(css(".dish small"))[0] == "38 cm out, weighs 0"
+  tab.click(css(".dish strong", text: "Romaine"))
+  expect tab.texts(css(".chooser, .left")) == ["Romaine", "8 turtles left"]
+  expect tab.count(css(".pancake")) == 4
+  expect tab.is_focused("Drop the tower")
+}
+
+test "the turtle waits while the menu is open, and Space then drops the tower" {
+  tab = open_game()
+  wait(1300ms)
+  tab.click(css(".chooser"))
+  paused_at = place_of(tab, 1)
+  wait(2s)
+  expect place_of(tab, 1) == paused_at
+  tab.press("escape")
+  tab.press("space")
+  expect tab.count(css("dialog")) == 0 and tab.is_visible("5 turtles left")
+}
+
+test "a win is saved even if the player leaves before the bite" {
+  set_time_limit(120s)
+  tab = open_game()
+  for _ in 0..5 { drop_when(tab, "firm") }
+  tab.reload()
+  expect tab.texts(css(".chooser")) == ["Butterhead"]
+  expect stars_shown(tab) == [3, 0, 0, 0, 0, 0, 0]
+}
+
+test "a greedy win falls from its highest shaky joint, and doesn't lower a better record" {
+  set_time_limit(120s)
+  tab = open_with(`{"stars": {"little-gem": 1, "butterhead": 3}}`)
+  choose(tab, "Butterhead")
+  for footing in ["firm", "shaky", "shaky", "firm", "firm"] { drop_when(tab, footing) }
+  expect tab.count(css(".sweat")) == 2
+  expect tab.has_text(css(".advice"), "Someone's sweating.")
+  drop_when(tab, "firm")
+
+  expect read_result(tab) == [
+    "One bite too many",
+    "You got the lettuce, but it tipped the tower off the turtle that weighs 14.",
+  ]
+  expect tab.count(css(".canopy")) == 2
+  expect tab.texts(css(".result .won")) == ["Won: Reach the lettuce", "Won: Spare a turtle"]
+  expect stars_shown(tab) == [1, 3, 0, 0, 0, 0, 0]
+
+  tab.press("space")
+  expect tab.texts(css(".chooser")) == ["Romaine"]
+}
+
+test "records that can't be read give a new game" {
+  tab = open_with(`{"stars": {"little-gem": 9}}`)
+  expect tab.texts(css(".chooser")) == ["Little Gem"]
+  expect stars_shown(tab).sum() == 0
+}
+
+test "a player who has reached the whole garden starts at the day's salad" {
+  ids = garden.lettuces.map(lettuce => "\"{lettuce.id}\": 2").join(", ")
+  tab = open_with("\{\"stars\": \{{ids}}}")
+  expect tab.has_text(css(".chooser"), "Salad of")
+  expect stars_shown(tab) == [2, 2, 2, 2, 2, 2, 0]
+}
