@@ -5,6 +5,7 @@ import storage
 import ./garden { Lettuce }
 import ./play { Play }
 import ./records { Records }
+import ./sound
 
 // A hidden tab gets no frames, so a long gap between two counts as only this many milliseconds.
 const longest_frame = 50.0
@@ -24,7 +25,7 @@ task keep_time {
   var last_frame = await Window.next_frame()
   loop {
     now = await Window.next_frame()
-    _ = @current.advance(min(now - last_frame, longest_frame) / 1000.0)
+    if @current.advance(min(now - last_frame, longest_frame) / 1000.0) { sound.announce(@current) }
     last_frame = now
   }
 }
@@ -32,6 +33,7 @@ task keep_time {
 // Stars are saved at the press that wins them, so they're safe if the player leaves before the
 // bite.
 pub fn press() {
+  sound.wake()
   @current.press()
   (id, stars) = (copy @lettuce.id, @current.round.stars().count())
   if stars > best_stars(@lettuce) { @saved.change(it => it.add(id, stars)) }
@@ -47,9 +49,13 @@ pub fn restart() { start(@lettuce) }
 
 pub fn open_dialog(chosen: Dialog) { @dialog = chosen }
 
-// The focus goes back to the game, so that the next Space doesn't open the dialog again.
 pub fn close_dialog() {
   @dialog = none
+  take_focus()
+}
+
+// After a button has been used, the next Space is meant for the game and not for that button.
+pub fn take_focus() {
   Window.focus(if @current.phase == :over { "carry-on" } else { "drop" })
 }
 

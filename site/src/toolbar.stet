@@ -1,6 +1,7 @@
 // The bar along the top.
 import icons { Icon }
 import ./game
+import ./sound
 
 pub view Toolbar() {
   <header>
@@ -14,6 +15,17 @@ pub view Toolbar() {
     <div class="tools">
       <button class="icon" aria-label="Start again" on.click={game.restart()}>
         <Icon name={icons.rotate_ccw}/>
+      </button>
+      <button
+        class="icon"
+        aria-label="Sound"
+        aria-pressed={sound.is_on}
+        on.click={
+          sound.toggle()
+          game.take_focus()
+        }
+      >
+        <Icon name={if sound.is_on { icons.volume_2 } else { icons.volume_x }}/>
       </button>
     </div>
   </header>

@@ -1,0 +1,59 @@
+// The game's few sounds, which are made as they're needed.
+import browser
+import storage
+import ./play { Play }
+
+// The steps of a pentatonic scale, in semitones.
+const scale = [0, 2, 4, 7, 9]
+
+live muted = storage.slot("muted", false)
+pub live is_on = not @muted.value
+
+// A browser allows sound only after a press, so this is made at the first one.
+var audio: AudioContext? = none
+
+pub fn toggle() { @muted.set(@is_on) }
+
+pub fn wake() {
+  if @audio is none and @is_on and window.supports("AudioContext") { @audio = AudioContext() }
+}
+
+// Plays whatever goes with the phase that has just begun.
+pub fn announce(play: Play) {
+  turtles = play.round.tower.stack.size
+  match (play.phase, play.round.outcome) {
+    (:carrying, _) => {
+      slide(from: 260.0 - 13.0 * F64(turtles), to: 50.0, seconds: 0.2)
+      chime(turtles)
+      if play.landing?.is_perfect == true { chime(turtles + 3, delay: 0.09) }
+    }
+    (:biting, _) => for bite in 0..3 {
+      slide(from: 900.0, to: 180.0, seconds: 0.07, delay: 0.16 * F64(bite))
+    }
+    (:ending, :fed) => for i, step in [5, 7, 8, 10, 13] { chime(step, delay: 0.1 * F64(i)) }
+    (:ending, :short) => for i, step in [3, 2, 0] { chime(step, delay: 0.22 * F64(i)) }
+    (:ending, _) => slide(from: 880.0, to: 110.0, seconds: 1.3)
+    else => return
+  }
+}
+
+fn chime(step: Int, delay: F64 = 0.0) {
+  pitch = 262.0 * (F64(12 * (step / scale.size) + scale[step % scale.size]) / 12.0).exp2()
+  slide(from: pitch, to: pitch, seconds: 0.6, delay: delay)
+}
+
+fn slide(from: F64, to: F64, seconds: F64, delay: F64 = 0.0) {
+  if not @is_on { return }
+  context = @audio else return
+  start = context.current_time + delay
+  tone = OscillatorNode(context, type: :triangle)
+  tone.frequency.set_value_at_time(from, start)
+  tone.frequency.exponential_ramp_to_value_at_time(to, start + seconds)
+  volume = GainNode(context)
+  volume.gain.set_value_at_time(0.18, start)
+  volume.gain.exponential_ramp_to_value_at_time(0.002, start + seconds)
+  tone.connect(volume)
+  volume.connect(context.destination)
+  tone.start(start)
+  tone.stop(start + seconds)
+}
