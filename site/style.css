@@ -23,7 +23,7 @@ main {
   background: linear-gradient(#191545, #282063 55%, #120e30);
 }
 
-dialog { border: 1px solid #ffffff2b; border-radius: 22px; color: var(--cream); background: #1c1640 }
+dialog { width: min(32rem, 100vw - 1.5rem); border: 1px solid #ffffff2b; border-radius: 22px; color: var(--cream); background: #1c1640 }
 
 .world { position: absolute; inset: 3.5rem 0 4.5rem }
 

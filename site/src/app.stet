@@ -1,6 +1,8 @@
 // Turtles from Below: a tower that's built from the top down.
 import ./dashboard { Dashboard }
 import ./game
+import ./help { Help }
+import ./keys
 import ./menu { Menu }
 import ./result { Result }
 import ./sky { Starfield }
@@ -8,7 +10,7 @@ import ./stage { Stage }
 import ./toolbar { Toolbar }
 
 view Page() {
-  <main class="dark">
+  <main class="dark" on.keydown={keys.hear(event)}>
     <Starfield/>
     <div class="world"><Stage/></div>
     <Toolbar/>
@@ -17,6 +19,7 @@ view Page() {
     if game.dialog == :menu {
       <Menu on.choose={game.start(value)} on.close={game.close_dialog()}/>
     }
+    if game.dialog == :help { <Help on.close={game.close_dialog()}/> }
   </main>
 }
 

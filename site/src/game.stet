@@ -16,7 +16,7 @@ pub var lettuce: Lettuce = @saved.value.first_unreached() else todays_salad()
 pub var current = Play(@lettuce.level(), @lettuce.pace)
 
 // The game stands still while a dialog is open.
-pub type Dialog = menu
+pub type Dialog = menu | help
 pub var dialog: Dialog? = none
 
 task keep_time {

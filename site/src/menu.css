@@ -1,7 +1,3 @@
-.menu { width: min(30rem, 100vw - 1.5rem) }
-header { display: flex; align-items: center; justify-content: space-between }
-h2 { margin: 0 }
-
 .dishes { display: grid; gap: 0.35rem }
 .dish {
   display: grid;

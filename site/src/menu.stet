@@ -1,26 +1,20 @@
 // The dialog in which to choose a lettuce.
 import icons { Icon }
-import widgets/dialog
 import ./game
 import ./garden { Lettuce }
 import ./lettuce_art { LettuceArt }
+import ./panel { Panel }
 
 pub view Menu(on.choose: Lettuce, on.close) {
   var salad = game.todays_salad()
 
-  <dialog.Dialog class="menu" aria-labelledby="menu-title" on.close={on.close()}>
-    <header>
-      <h2 id="menu-title">"Choose a lettuce"</h2>
-      <button class="ghost icon" aria-label="Close" on.click={on.close()}>
-        <Icon name={icons.x}/>
-      </button>
-    </header>
+  <Panel title="Choose a lettuce" on.close={on.close()}>
     <div class="dishes">
       for lettuce in garden.lettuces + [@salad] {
         <Dish lettuce={lettuce} on.choose={on.choose(lettuce)}/>
       }
     </div>
-  </dialog.Dialog>
+  </Panel>
 }
 
 view Dish(lettuce: Lettuce, on.choose) {

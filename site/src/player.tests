@@ -1,5 +1,5 @@
 // A player for the page tests, who knows only what the page draws.
-import test_tabs { BrowserTab, becomes_true, css, open_tab, wait }
+import test_tabs { BrowserTab, becomes_true, css, open_blank_tab, wait }
 
 // Where the turtle with this rank is drawn, as (x, height). The top one's rank is 0.
 pub fn place_of(tab: BrowserTab, rank: Int) -> (F64, F64) {
@@ -27,10 +27,13 @@ pub fn read_result(tab: BrowserTab) -> List<Text> {
   tab.texts(css(".result h2, .result p"))
 }
 
-// Opens the page with fewer frames, which are enough to catch the tip of a slow turtle's flat.
+// Opens the page with fewer frames, which are enough to catch the tip of a slow turtle's flat. The
+// sound is off, since only Chromium can play it.
 pub fn open_game() -> BrowserTab {
-  tab = open_tab("/")
+  tab = open_blank_tab()
+  tab.store(:local, "muted", "true")
   tab.set_frame_rate(30)
+  tab.visit("/")
   tab
 }
 

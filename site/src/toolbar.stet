@@ -27,6 +27,9 @@ pub view Toolbar() {
       >
         <Icon name={if sound.is_on { icons.volume_2 } else { icons.volume_x }}/>
       </button>
+      <button class="icon" aria-label="How to play" on.click={game.open_dialog(:help)}>
+        <Icon name={icons.circle_question_mark}/>
+      </button>
     </div>
   </header>
 }

@@ -1,10 +1,10 @@
-import test_tabs { css, wait }
-import ./player { drop_when, open_game, place_of }
+import test_tabs { css, open_tab, role, wait }
+import ./player { drop_when, open_game, place_of, read_result }
 
 with test_tabs
 
 test "sound stays off after a reload, and its button doesn't keep the space bar" {
-  tab = open_game()
+  tab = open_tab("/")
   expect tab.attribute("Sound", "aria-pressed") == "true"
   tab.click("Sound")
   drop_when(tab, "firm")
@@ -21,4 +21,14 @@ test "starting again in the middle of a drop leaves nothing of it behind" {
   wait(2s)
   expect tab.texts(css(".gauge span")) == ["6 turtles left", "38 cm to go"]
   expect place_of(tab, 0).0 == 0.0 and tab.count(css(".landing")) == 0
+}
+
+test "a landing and a fall go by with the sound on, and nothing goes wrong" {
+  set_time_limit(120s)
+  tab = open_game()
+  tab.click("Sound")
+  drop_when(tab, "firm")
+  drop_when(tab, "off")
+  expect read_result(tab)[0] == "Turtles overboard!"
+  expect tab.count(role(:alert)) == 0
 }

@@ -1,0 +1,38 @@
+// The dialog that explains the game.
+import widgets/shortcuts
+import ./keys
+import ./panel { Panel }
+
+pub view Help(on.close) {
+  <Panel title="How to play" on.close={on.close()}>
+    <p>
+      "Drop the tower on each turtle that strolls under it, until the top one leans out far enough "
+      "to bite the lettuce. The plumb line shows where the whole tower balances."
+    </p>
+    <ul>
+      <li>
+        <span class="swatch firm"></span>
+        <span>
+          <b>"On the green, "</b>
+          "it stands. The nearer the front and the heavier the turtle, the further it leans."
+        </span>
+      </li>
+      <li>
+        <span class="swatch shaky"></span>
+        <span>
+          <b>"On the stripes, "</b>
+          "it stands until the lettuce adds its weight. Then it falls from the highest such joint."
+        </span>
+      </li>
+      <li>
+        <span class="swatch off"></span>
+        <span><b>"Off the flat, "</b>"it falls at once. Everyone has a parachute."</span>
+      </li>
+    </ul>
+    <p>
+      "You get a star for reaching the lettuce, one for staying up with it, and one for having a "
+      "turtle to spare. There's no clock, so let a turtle come round again if you like."
+    </p>
+    <shortcuts.Sheet commands={keys.commands} class="wide-only"/>
+  </Panel>
+}
