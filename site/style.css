@@ -27,6 +27,10 @@ dialog { width: min(32rem, 100vw - 1.5rem); border: 1px solid #ffffff2b; border-
 
 .world { position: absolute; inset: 3.5rem 0 4.5rem }
 
+@media (max-height: 480px) {
+  .world { inset: 0 0 2.5rem }
+}
+
 #drop {
   position: absolute;
   inset: 0;

@@ -25,6 +25,11 @@ footer {
 .left { text-align: end }
 .gap { color: var(--firm); font-weight: 700 }
 
+@media (max-height: 480px) {
+  footer { gap: 0.1rem; padding-bottom: 0.4rem }
+  .advice, .gauge { font-size: 0.85rem }
+}
+
 progress { appearance: none; width: 100%; height: 0.6rem; border: 0; border-radius: 1rem; overflow: hidden; background: #ffffff2e }
 progress::-webkit-progress-bar { height: 100%; background: none }
 progress::-webkit-progress-value { background: var(--firm); transition: inline-size 0.8s ease }

@@ -100,7 +100,7 @@ pub fn daily(date: Date) -> Lettuce {
 
   Lettuce {
     id: "daily-{date}",
-    name: "Salad of {date}",
+    name: "Daily salad",
     note: "Everyone gets this same line of turtles today.",
     breeds,
     weight: rng.between(1, 3),

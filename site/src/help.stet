@@ -13,7 +13,7 @@ pub view Help(on.close) {
       <li>
         <span class="swatch firm"></span>
         <span>
-          <b>"On the green, "</b>
+          <b>"On the bright green, "</b>
           "it stands. The nearer the front and the heavier the turtle, the further it leans."
         </span>
       </li>

@@ -8,7 +8,7 @@
 
 .hide { fill: #2b3470 }
 .wrinkles { fill: none; stroke: #1c2154; stroke-width: 2.2; stroke-linecap: round }
-.great-eye { fill: #7d86c4 }
+.great-eye { fill: #565fa6 }
 .great-pupil { fill: #15123a }
 .great-shell { fill: #1f2358 }
 .great-scute { fill: #262c68 }

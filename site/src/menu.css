@@ -16,6 +16,6 @@
 
 .head { width: 2.8rem; height: 2.8rem }
 .about { display: grid }
-small { color: #c5bde6 }
+small { color: #c5bde6; font-size: 0.82rem }
 .stars { display: flex; gap: 0.15rem; color: #8a82b5 }
 .won .star { color: var(--shaky); fill: currentColor }

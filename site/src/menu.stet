@@ -31,7 +31,7 @@ view Dish(lettuce: Lettuce, on.choose) {
     <svg class="head" viewBox="-8 -8 16 16" aria-hidden="true"><LettuceArt hue={lettuce.hue}/></svg>
     <span class="about">
       <strong>{lettuce.name}</strong>
-      <small>"{level.distance} cm out, weighs {lettuce.weight}"</small>
+      <small>"{level.distance} cm, weighs {lettuce.weight}"</small>
     </span>
     <span class="stars" role="img" aria-label="{best} of 3 stars">
       for i in 0..3 {

@@ -21,7 +21,7 @@ test "choosing a lettuce starts its round, and hands the keys to the game" {
   tab = open_game()
   drop_when(tab, "firm")
   tab.click(css(".chooser"))
-  expect tab.texts(css(".dish small"))[0] == "38 cm out, weighs 0"
+  expect tab.texts(css(".dish small"))[0] == "38 cm, weighs 0"
   tab.click(css(".dish strong", text: "Romaine"))
   expect tab.texts(css(".chooser, .left")) == ["Romaine", "8 turtles left"]
   expect tab.count(css(".pancake")) == 4
@@ -79,6 +79,6 @@ test "records that can't be read give a new game" {
 test "a player who has reached the whole garden starts at the day's salad" {
   ids = garden.lettuces.map(lettuce => "\"{lettuce.id}\": 2").join(", ")
   tab = open_with("\{\"stars\": \{{ids}}}")
-  expect tab.has_text(css(".chooser"), "Salad of")
+  expect tab.texts(css(".chooser")) == ["Daily salad"]
   expect stars_shown(tab) == [2, 2, 2, 2, 2, 2, 0]
 }

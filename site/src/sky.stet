@@ -43,7 +43,7 @@ view Wing() {
 
 // The tip of the moon's rod is at (x, y).
 pub view Moon(x: F64, y: F64, scale: F64) {
-  <g class="moon" transform="translate({x} {y}) scale({scale})">
+  <g class="moon" transform="translate({x} {y}) scale({-scale} {scale})">
     <radialGradient id="moonlight">
       <stop offset=".3" stop-color="#ffeeb0" stop-opacity=".24"/>
       <stop offset="1" stop-color="#ffeeb0" stop-opacity="0"/>

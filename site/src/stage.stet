@@ -19,7 +19,7 @@ live sky_scale = 0.85 + @moment.summit / 320.0
 // The part of the world that has to be in sight. It grows with the tower, and a window of another
 // shape shows more around it.
 fn view_box(summit: F64, distance: Int) -> Text {
-  (left, right) = (-58.0 - 0.2 * summit, F64(distance) + 50.0 + 0.12 * summit)
+  (left, right) = (-46.0 - 0.3 * summit, F64(distance) + 34.0 + 0.04 * summit)
   (top, bottom) = (70.0 + 1.15 * summit, 30.0 + 0.06 * summit)
   "{left} {-top} {right - left} {top + bottom}"
 }
@@ -55,12 +55,12 @@ view Angler() {
   x = F64(level.distance + level.turtles[0].mouth()) + lettuce_radius
   y = -@moment.lettuce - 3.0
 
-  <Moon x={x} y={-@overhead - 8.0} scale={@sky_scale}/>
+  <Moon x={x} y={-@overhead - 2.0} scale={@sky_scale}/>
   if game.current.has_bitten() {
-    <path class="fishing-line" d="M{x} {-@overhead - 8.0}v14q3 2 0 4t1 5"/>
+    <path class="fishing-line" d="M{x} {-@overhead - 2.0}v14q3 2 0 4t1 5"/>
     <g transform="translate({x} {y})"><Shreds hue={game.lettuce.hue}/></g>
   } else {
-    <path class="fishing-line" d="M{x} {-@overhead - 8.0}V{y}"/>
+    <path class="fishing-line" d="M{x} {-@overhead - 2.0}V{y}"/>
     <g class="prize" transform="translate({x} {y})"><LettuceArt hue={game.lettuce.hue}/></g>
   }
 }

@@ -32,3 +32,17 @@ test "a landing and a fall go by with the sound on, and nothing goes wrong" {
   expect read_result(tab)[0] == "Turtles overboard!"
   expect tab.count(role(:alert)) == 0
 }
+
+test "on a small phone, a finger plays and everything fits" {
+  set_time_limit(120s)
+  tab = open_game()
+  tab.resize(340, 640)
+  expect not tab.bounding_box(css("h1")).overlaps(tab.bounding_box(css(".tools")))
+  prize = tab.bounding_box(css(".prize"))
+  expect prize.x + prize.width <= 340.0
+
+  tab.tap("Drop the tower")
+  expect read_result(tab)[0] == "Turtles overboard!"
+  card = tab.bounding_box(css(".result"))
+  expect card.x >= 0.0 and card.x + card.width <= 340.0 and card.y + card.height <= 640.0
+}

@@ -13,7 +13,7 @@
 .flat { fill: #fff8e3 }
 .weight {
   fill: #fff8e3;
-  font-size: 3px;
+  font-size: 2.6px;
   font-weight: 800;
   text-anchor: middle;
   dominant-baseline: middle;

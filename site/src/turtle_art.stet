@@ -23,7 +23,7 @@ pub view TurtleArt(pose: Pose, children: view()) {
       <Head mood={pose.mood} scale={0.84 + 0.34 / (scale * scale)}/>
     </g>
     <Shell breed={turtle.breed} height={height} flat={flat}/>
-    <text class="weight" y={-0.5 * height + 0.4}>"{turtle.weight.with_commas()}"</text>
+    <text class="weight" y={-0.5 * height - 0.1}>"{turtle.weight.with_commas()}"</text>
     children()
   </g>
 }

@@ -13,8 +13,8 @@ pub fn advice(play: Play, note: Str) -> Str {
   }
 
   match (round.tower.stack.size, round.lettuce.weight > 0) {
-    (1, false) => "Tap or press Space when the plumb line is over the green flat."
-    (1, true) => "Drop on the green. The stripes bear the tower, but not the lettuce too."
+    (1, false) => "Tap or press Space when the plumb line is over the flat of the shell."
+    (1, true) => "The stripes will bear the tower, but not the lettuce too. Aim just behind them."
     (2 | 3, false) => "The nearer the front tip of the flat, the further the tower leans."
     _ if round.waiting().size == 1 => "This is the last turtle."
     else => note
