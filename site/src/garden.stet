@@ -14,6 +14,7 @@ const growth = 3
 pub data Lettuce {
   key id: Text,
   name: Text,
+  date: Date? = none,  // Only a daily salad has one.
   note: Text,
   breeds: List<Breed>,  // Those of the turtles that walk.
   weight: Size,
@@ -101,6 +102,7 @@ pub fn daily(date: Date) -> Lettuce {
   Lettuce {
     id: "daily-{date}",
     name: "Daily salad",
+    date,
     note: "Everyone gets this same line of turtles today.",
     breeds,
     weight: rng.between(1, 3),

@@ -18,6 +18,7 @@
 h2 { margin: 0; font-size: clamp(1.3rem, 4vh, 1.8rem) }
 p { margin: 0; color: #d8d1f2; text-wrap: balance }
 .row { justify-content: center }
+.ghost { justify-self: center }
 
 ul { display: grid; grid-template-columns: repeat(3, 1fr); gap: 0.5rem; margin: 0; padding: 0; list-style: none }
 li { display: grid; justify-items: center; align-content: start; gap: 0.3rem; color: #a59dcb; font-size: 0.85rem; line-height: 1.2 }

@@ -29,7 +29,24 @@ pub view Result() {
         <CarryOn on.click={game.restart()}>"Try again"</CarryOn>
       }
     </div>
+    if stars.has_reached { <Share/> }
   </section>
+}
+
+view Share() {
+  var label = "Copy my result"
+
+  <button
+    class="ghost small"
+    aria-live="polite"
+    on.click={
+      is_copied = await Clipboard.write(words.boast(game.lettuce, game.current.round))
+      @label = if is_copied { "Copied!" } else { "This browser wouldn't copy it" }
+    }
+  >
+    <Icon name={icons.copy_icon}/>
+    {@label}
+  </button>
 }
 
 // This has the focus, so a game can be played with Space alone.

@@ -22,6 +22,12 @@ test "five perfect drops win the first lettuce, and the dashboard counts them do
   ]
   expect read_result(tab) == ["Lunch is served!", "A tower of 6 turtles leaned out 38 cm."]
   expect tab.count(css(".result .won")) == 3
+
+  tab.click("Copy my result")
+  expect tab.copied() == "Turtles from Below: Little Gem\n🐢🐢🐢🐢🐢🐢🥬 ★★★"
+  expect tab.is_visible("Copied!")
+  tab.click("Play again")
+  expect tab.texts(css(".chooser, .left")) == ["Little Gem", "6 turtles left"]
 }
 
 test "a press that's far too early says by how much, and Space starts again" {

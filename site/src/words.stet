@@ -1,5 +1,6 @@
 // What the page says about a play.
 import ./balance { highest_failure }
+import ./garden { Lettuce }
 import ./play { Play }
 import ./round { Round }
 import ./tumble { overshoot }
@@ -46,4 +47,14 @@ pub fn verdict(round: Round) -> Verdict? {
       detail: "A tower of {round.tower.stack.size} turtles leaned out {round.level.distance} cm.",
     }
   }
+}
+
+// A win, in a form to paste to a friend.
+pub fn boast(lettuce: Lettuce, round: Round) -> Text {
+  day = if lettuce.date is some(date) { " of {date}" } else { "" }
+  stars = round.stars().count()
+  """
+    Turtles from Below: {lettuce.name}{day}
+    {"🐢".repeat(round.tower.stack.size)}🥬 {"★".repeat(stars)}{"☆".repeat(3 - stars)}
+    """
 }
