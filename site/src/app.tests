@@ -63,3 +63,12 @@ test "the last drop carries the top turtle's mouth to the lettuce, and it takes 
   expect place_of(tab, 0).0.is_near(38.0, 0.001)
   expect tab.count(css(".prize")) == 0 and tab.count(css(".mouthful")) == 1
 }
+
+test "pressing things at random breaks nothing" {
+  set_time_limit(120s)
+  tab = open_game()
+  for _ in 0..4 {
+    tab.run_random_steps(15)
+    wait(1s)
+  }
+}

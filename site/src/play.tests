@@ -1,4 +1,5 @@
 import ./garden
+import ./scene
 
 const frame = 1.0 / 60.0
 
@@ -64,5 +65,21 @@ test "a flat that's under the line is never a miss, and one that's a centimeter 
     if beyond_flat < -0.001 { expect footing != :off }
     if beyond_flat > 1.001 { expect footing == :off }
     if footing != :off { play.press() }
+  }
+}
+
+test "wherever the line is drawn over the green, the footing is firm" {
+  for lettuce in garden.lettuces {
+    var play = Play(lettuce.level(), lettuce.pace)
+    while play.round.outcome == :building {
+      _ = play.advance(frame)
+      footing = play.footing() else continue
+      half_flat = F64(play.round.waiting()[0].half_flat)
+      green_ends = half_flat - scene.shaky_length(play.round)
+      if -half_flat < -play.walker().x < green_ends { expect footing == :firm }
+
+      // By then the turtle has been to the edge and back.
+      if play.seconds > 6.0 and footing == :firm { play.press() }
+    }
   }
 }

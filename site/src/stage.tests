@@ -1,0 +1,44 @@
+import test_tabs { BrowserTab, css, wait }
+import ./player { choose, drop_when, open_game, place_of, wait_for }
+
+with test_tabs
+
+fn measure(tab: BrowserTab, selector: Str, attribute: Str) -> F64 {
+  tab.attribute(css(selector), attribute)?.to_float() else panic("{selector} has no {attribute}")
+}
+
+test "the walker's flat is drawn at its true width, with stripes where the lettuce would tip it" {
+  tab = open_game()
+  expect tab.count(css(".shaky-part")) == 0
+
+  // Its flat reaches 12 each way. A lettuce of 1, held 15 ahead of a turtle of 4, moves it by 3.
+  choose(tab, "Butterhead")
+  expect (measure(tab, ".firm-part", "x"), measure(tab, ".firm-part", "width")) == (-12.0, 24.0)
+  expect (measure(tab, ".shaky-part", "x"), measure(tab, ".shaky-part", "width")) == (9.0, 3.0)
+
+  wait_for(tab, "shaky")
+  expect -13.0 < place_of(tab, 1).0 <= -12.0
+  wait_for(tab, "firm")
+  expect -10.0 < place_of(tab, 1).0 <= -9.0
+}
+
+test "the flat on the screen is under the bob just when the bob lights up" {
+  set_time_limit(120s)
+  tab = open_game()
+  for footing in ["off", "firm"] {
+    wait_for(tab, footing)
+    wait(200ms)
+    (flat, bob) = (tab.bounding_box(css(".firm-part")), tab.bounding_box(css(".bob")))
+    expect (flat.x < bob.x + bob.width / 2.0 < flat.x + flat.width) == (footing == "firm")
+  }
+}
+
+test "the lettuce hangs a bite away from where the top turtle has to get to" {
+  tab = open_game()
+  drop_when(tab, "firm")
+  wait(2s)
+
+  // That's 38 of lean, 15 to the mouth, and 7.5 to the lettuce's middle.
+  y = -place_of(tab, 0).1 - 3.0
+  expect tab.attribute(css(".prize"), "transform") == "translate(60.5 {y})"
+}
