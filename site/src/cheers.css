@@ -6,7 +6,7 @@
   paint-order: stroke;
   font-size: 5.4px;
   font-weight: 800;
-  text-anchor: end;
+  text-anchor: middle;
   text-rendering: geometricPrecision;
 }
 .landing.shaky { fill: var(--shaky) }
@@ -20,6 +20,6 @@
   .shred { animation: scatter 1.4s cubic-bezier(0.1, 0.7, 0.3, 1) }
 }
 
-@keyframes rise { 0% { opacity: 0 } 8%, 70% { opacity: 1 } 100% { opacity: 0; translate: 0 -9px } }
+@keyframes rise { 0% { opacity: 0 } 8%, 70% { opacity: 1 } 100% { opacity: 0; translate: 0 -4px } }
 @keyframes burst { from { scale: 0 } 70% { scale: 1.4 } }
 @keyframes scatter { 0%, 70% { opacity: 1 } 100% { translate: 26px 0; rotate: 300deg } }

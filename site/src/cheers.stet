@@ -1,9 +1,9 @@
 // The marks that tell the player how a drop went.
 import ./play { Landing }
 
-// Floats up beside the turtle that has just taken the tower.
-pub view LandingNote(landing: Landing, x: F64, y: F64, scale: F64) {
-  <g transform="translate({x} {y}) scale({scale})">
+// Shows on the soil, under the turtle that has just taken the tower.
+pub view LandingNote(landing: Landing, scale: F64) {
+  <g transform="translate(-14 17) scale({scale})">
     <text class="landing {landing.footing.name}">
       if landing.is_perfect { "Perfect! " }
       if landing.footing == :shaky { "Shaky! " }

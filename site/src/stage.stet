@@ -3,9 +3,9 @@ import ./cheers { Crack, LandingNote, Shreds }
 import ./game
 import ./land { Land }
 import ./lettuce_art { LettuceArt, lettuce_radius }
-import ./sky { Crane, Moon }
-import ./pose { Pose, shell_height, standing_height }
+import ./pose { Pose, shell_height }
 import ./scene { Scene, scene_of, shaky_length }
+import ./sky { Crane, Moon }
 import ./tower { Footing }
 import ./tumble { pivot_of }
 import ./turtle_art { TurtleArt }
@@ -50,6 +50,7 @@ pub view Stage() {
   </svg>
 }
 
+// The moon, its line, and the lettuce until that's bitten off.
 view Angler() {
   level = game.current.round.level
   x = F64(level.distance + level.turtles[0].mouth()) + lettuce_radius
@@ -77,9 +78,7 @@ view Reactions() {
   play = game.current
 
   if play.phase is :carrying | :lifting and play.landing is some(landing) {
-    turtle = play.round.tower.stack[play.round.tower.stack.size - 1].turtle
-    (x, y) = (-1.1 * F64(turtle.size), -standing_height(turtle) - 16.0)
-    <LandingNote landing={landing} x={x} y={y} scale={@sky_scale}/>
+    <LandingNote landing={landing} scale={@sky_scale}/>
   }
   if play.since_ending() is not none and play.collapse() is some(collapse) {
     pivot = pivot_of(collapse, @moment.turtles[collapse.joint])

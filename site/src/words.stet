@@ -10,7 +10,7 @@ pub fn advice(play: Play, note: Str) -> Str {
   round = play.round
   if round.outcome != :building { return "" }
   if highest_failure(round.tower.stack, round.lettuce) is not none {
-    return "Someone's sweating. The tower can still reach the lettuce, but it won't hold it."
+    return "Someone's sweating. If this tower gets to the lettuce, it won't hold it."
   }
 
   match (round.tower.stack.size, round.lettuce.weight > 0) {
