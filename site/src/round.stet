@@ -68,7 +68,7 @@ pub fn Round.footing(self, x: Int) -> Footing {
 pub fn Round.drop(edit self, x: Int) {
   require @outcome == :building
   spec before = old @tower.stack
-  spec under = (old self).next_at(x)
+  spec under = Placed { turtle: old @level.turtles[before.size], x }
   claim @level == old @level and @lettuce == old @lettuce
   claim (@outcome is :missed(_)) == not balances(before, no_load, under)
 
@@ -76,11 +76,10 @@ pub fn Round.drop(edit self, x: Int) {
   claim @tower.stack == if @outcome is :missed(_) { before } else { before + [under] }
 
   // The player's warning can be trusted. A tower falls at once just when its footing was off, and
-  // one that has only been set on firm footings can bear the lettuce.
+  // it can bear the lettuce just when none of its footings was shaky.
   claim (@outcome is :missed(_)) == ((old self).footing(x) == :off)
   claim stands(@tower.stack, @lettuce)
-    or not stands(before, @lettuce)
-    or (old self).footing(x) == :shaky
+    == (stands(before, @lettuce) and (old self).footing(x) != :shaky)
 
   next = @next_at(x)
   var tower = @tower
