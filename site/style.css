@@ -28,7 +28,17 @@ dialog { width: min(32rem, 100vw - 1.5rem); border: 1px solid #ffffff2b; border-
 .world { position: absolute; inset: 3.5rem 0 4.5rem }
 
 @media (max-height: 480px) {
-  .world { inset: 0 0 2.5rem }
+  .world { inset: 1rem 0 2.5rem }
+  main:has(.result) footer { display: none }
+}
+
+/* In a tall window, the world moves up to make room for the card. */
+@media (orientation: portrait) {
+  main:has(.result) .world { translate: 0 -3.5rem }
+}
+
+@media (prefers-reduced-motion: no-preference) {
+  .world { transition: translate 0.4s ease }
 }
 
 #drop {

@@ -10,7 +10,7 @@
   padding: clamp(0.9rem, 3vh, 1.5rem);
   border: 1px solid #ffffff2b;
   border-radius: 22px;
-  background: #1c1640f0;
+  background: #1c1640;
   box-shadow: 0 18px 50px #0a071f99;
   text-align: center;
 }
@@ -18,6 +18,7 @@
 h2 { margin: 0; font-size: clamp(1.3rem, 4vh, 1.8rem) }
 p { margin: 0; color: #d8d1f2; text-wrap: balance }
 .row { justify-content: center }
+.again { background: #ffffff1f }
 .ghost { justify-self: center }
 
 ul { display: grid; grid-template-columns: repeat(3, 1fr); gap: 0.5rem; margin: 0; padding: 0; list-style: none }
@@ -27,8 +28,13 @@ li { display: grid; justify-items: center; align-content: start; gap: 0.3rem; co
 .won .star { color: var(--shaky); fill: currentColor }
 
 @media (orientation: portrait) {
-  .result { inset: auto 0.75rem 0.75rem; translate: none; gap: 0.6rem; width: auto; max-width: 26rem; margin-inline: auto; padding: 1rem; background: #1c1640 }
+  .result { inset: auto 0.75rem 0.75rem; translate: none; gap: 0.6rem; width: auto; max-width: 26rem; margin-inline: auto; padding: 1rem }
   .star { width: 1.7rem; height: 1.7rem }
+}
+
+@media (orientation: landscape) and (max-height: 560px) {
+  .result { top: auto; bottom: 0.6rem; left: 0.6rem; z-index: 2; translate: none; gap: 0.4rem; font-size: 0.85rem }
+  .star { width: 1.4rem; height: 1.4rem }
 }
 
 @media (prefers-reduced-motion: no-preference) {

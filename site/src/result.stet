@@ -19,7 +19,7 @@ pub view Result() {
     }
     <div class="row">
       if stars.has_reached {
-        <button on.click={game.restart()}>"Play again"</button>
+        <button class="again" on.click={game.restart()}>"Play again"</button>
         if game.lettuce.next() is some(next) {
           <CarryOn on.click={game.start(next)}>"Next: {next.name}"</CarryOn>
         } else {

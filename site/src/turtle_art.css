@@ -11,6 +11,7 @@
 .seam { fill: none; stroke: var(--plate); stroke-width: 0.45 }
 .rim { fill: var(--rim) }
 .flat { fill: #fff8e3 }
+.strained .flat, .strained .rim { fill: var(--shaky) }
 .weight {
   fill: #fff8e3;
   font-size: 2.6px;

@@ -11,6 +11,7 @@ pub view TurtleArt(pose: Pose, children: view()) {
 
   <g
     class="turtle {turtle.breed.name}"
+    class.strained={pose.mood == :nervous}
     transform="translate({pose.x} {-pose.y}) rotate({pose.tilt.to_degrees()}) scale({scale})"
   >
     if pose.parachute > 0.0 {
@@ -48,7 +49,7 @@ view Legs(pose: Pose) {
   } else {
     <g class.flailing={pose.mood == :startled}>
       <Leg x={-6.6} angle={62.0}/>
-      <Leg x={4.2} angle={-52.0}/>
+      <Leg x={3.2} angle={-56.0}/>
     </g>
   }
 }
@@ -78,7 +79,7 @@ view Head(mood: Mood, scale: F64) {
         :startled => <ellipse class="pupil" cx="5" cy="-1.4" rx=".5" ry=".65"/>
         :nervous => {
           <path class="line" d="M4 -1.2l.6 -.4l.6 .4l.7 -.4"/>
-          <path class="sweat" d="M6.6 -6.6Q8.2 -4.4 6.6 -4.2Q5 -4.4 6.6 -6.6Z"/>
+          <path class="sweat" d="M7.8 -3.8Q9.8 -1.2 7.8 -.9Q5.8 -1.2 7.8 -3.8Z"/>
         }
         else => <path class="line" d="M4.2 -1.5Q5.1 -1 6 -1.6"/>
       }
