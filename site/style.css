@@ -25,6 +25,9 @@ main {
 
 dialog { width: min(32rem, 100vw - 1.5rem); border: 1px solid #ffffff2b; border-radius: 22px; color: var(--cream); background: #1c1640 }
 
+.toasts { --toasts-inset: 4rem 1rem auto auto }
+.toast { color: var(--cream); background: #3a2f78 }
+
 .world { position: absolute; inset: 3.5rem 0 4.5rem }
 
 @media (max-height: 480px) {

@@ -1,4 +1,6 @@
 // Turtles from Below: a tower that's built from the top down.
+import widgets/toasts
+import widgets/tooltips
 import ./dashboard { Dashboard }
 import ./game
 import ./help { Help }
@@ -20,6 +22,8 @@ view Page() {
       <Menu on.choose={game.start(value)} on.close={game.close_dialog()}/>
     }
     if game.dialog == :help { <Help on.close={game.close_dialog()}/> }
+    <toasts.ToastList/>
+    <tooltips.Tooltips/>
   </main>
 }
 

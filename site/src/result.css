@@ -3,7 +3,7 @@
   position: absolute;
   top: 50%;
   left: max(1rem, 50% - 36rem);
-  translate: 0 -60%;
+  translate: 0 -68%;
   display: grid;
   gap: 0.8rem;
   width: min(21rem, 42vw);

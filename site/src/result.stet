@@ -1,5 +1,6 @@
 // The card that sums up a round once it's over.
 import icons { Icon }
+import widgets/toasts
 import ./game
 import ./words
 
@@ -29,24 +30,21 @@ pub view Result() {
         <CarryOn on.click={game.restart()}>"Try again"</CarryOn>
       }
     </div>
-    if stars.has_reached { <Share/> }
+    if stars.has_reached {
+      <button class="ghost small" on.click={await copy_result()}>
+        <Icon name={icons.copy_icon}/>
+        "Copy my result"
+      </button>
+    }
   </section>
 }
 
-view Share() {
-  var label = "Copy my result"
-
-  <button
-    class="ghost small"
-    aria-live="polite"
-    on.click={
-      is_copied = await Clipboard.write(words.boast(game.lettuce, game.current.round))
-      @label = if is_copied { "Copied!" } else { "This browser wouldn't copy it" }
-    }
-  >
-    <Icon name={icons.copy_icon}/>
-    {@label}
-  </button>
+fn copy_result() {
+  if await Clipboard.write(words.boast(game.lettuce, game.current.round)) {
+    toasts.show("Copied!", kind: :success, duration: 2s)
+  } else {
+    toasts.show("This browser wouldn't copy it.", kind: :error)
+  }
 }
 
 // This has the focus, so a game can be played with Space alone.

@@ -1,5 +1,5 @@
 // The bar along the top.
-import icons { Icon }
+import icons { Drawing, Icon }
 import ./game
 import ./sound
 
@@ -13,23 +13,29 @@ pub view Toolbar() {
       </button>
     </div>
     <div class="tools">
-      <button class="icon" aria-label="Start again" on.click={game.restart()}>
-        <Icon name={icons.rotate_ccw}/>
-      </button>
-      <button
-        class="icon"
-        aria-label="Sound"
+      <Tool label="Start again" keys="R" icon={icons.rotate_ccw} on.click={game.restart()}/>
+      <Tool
+        label="Sound"
+        keys="M"
+        icon={if sound.is_on { icons.volume_2 } else { icons.volume_x }}
         aria-pressed={sound.is_on}
         on.click={
           sound.toggle()
           game.take_focus()
         }
-      >
-        <Icon name={if sound.is_on { icons.volume_2 } else { icons.volume_x }}/>
-      </button>
-      <button class="icon" aria-label="How to play" on.click={game.open_dialog(:help)}>
-        <Icon name={icons.circle_question_mark}/>
-      </button>
+      />
+      <Tool
+        label="How to play"
+        keys="?"
+        icon={icons.circle_question_mark}
+        on.click={game.open_dialog(:help)}
+      />
     </div>
   </header>
+}
+
+view Tool(label: Str, keys: Str, icon: Drawing, ...button) {
+  <button class="icon" aria-label={label} data-tip={label} data-tip-keys={keys} ...>
+    <Icon name={icon}/>
+  </button>
 }
