@@ -28,15 +28,25 @@ view Page() {
 }
 
 // The whole window is one button. It acts as a finger or a key goes down, since a click comes too
-// late for a game of timing. A screen reader sends only the click, which has no count.
+// late for a game of timing. A screen reader may send only the click, so that counts if no pointer
+// went down before it.
 view DropButton() {
+  var is_pointer_down = false
+
   <button
     id="drop"
     class="plain"
     aria-label="Drop the tower"
     autofocus
-    on.pointerdown={if event.button == 0 { game.press() }}
-    on.click={if event.click_count == 0 { game.press() }}
+    on.pointerdown={
+      @is_pointer_down = event.button == 0
+      if @is_pointer_down { game.press() }
+    }
+    on.pointercancel={@is_pointer_down = false}
+    on.click={
+      if not @is_pointer_down { game.press() }
+      @is_pointer_down = false
+    }
     on.keydown={
       if event.key is " " | "Enter" {
         event.prevent_default()

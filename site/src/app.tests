@@ -72,3 +72,22 @@ test "pressing things at random breaks nothing" {
     wait(1s)
   }
 }
+
+test "a right click doesn't drop the tower, and a screen reader's bare click does" {
+  tab = open_game()
+  tab.right_click("Drop the tower")
+  expect tab.count(css(".plumb")) == 1
+  tab.fire_event("Drop the tower", "click")
+  expect tab.count(css(".plumb")) == 0
+}
+
+test "the turtle is where it was left when the player comes back to the tab" {
+  tab = open_game()
+  wait(300ms)
+  left_at = place_of(tab, 1).0
+  tab.hide()
+  wait(1s)
+  tab.show()
+  wait(100ms)
+  expect left_at < place_of(tab, 1).0 < left_at + 4.0
+}

@@ -55,6 +55,7 @@ test "a greedy win falls from its highest shaky joint, and doesn't lower a bette
   choose(tab, "Butterhead")
   for footing in ["firm", "shaky", "shaky", "firm", "firm"] { drop_when(tab, footing) }
   expect tab.count(css(".sweat")) == 2
+  expect tab.texts(css(".strained .weight")) == ["31", "14"]
   expect tab.has_text(css(".advice"), "Someone's sweating.")
   drop_when(tab, "firm")
 

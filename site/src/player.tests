@@ -3,8 +3,13 @@ import test_tabs { BrowserTab, becomes_true, css, open_blank_tab, wait }
 
 // Where the turtle with this rank is drawn, as (x, height). The top one's rank is 0.
 pub fn place_of(tab: BrowserTab, rank: Int) -> (F64, F64) {
-  transform = tab.attribute(css(".turtle:nth-last-child({rank + 1})"), "transform") else ""
-  (numbers, _) = (transform.strip_prefix("translate(") else panic("no such turtle")).cut(')')
+  place_by_selector(tab, ".turtle:nth-last-child({rank + 1})")
+}
+
+pub fn place_by_selector(tab: BrowserTab, selector: Str) -> (F64, F64) {
+  transform = tab.attribute(css(selector), "transform") else ""
+  (numbers, _) =
+    (transform.strip_prefix("translate(") else panic("{selector} isn't drawn")).cut(')')
   (x, y) = numbers.cut(' ')
   (number(x), -number(y else ""))
 }

@@ -1,5 +1,5 @@
 import test_tabs { BrowserTab, css, wait }
-import ./player { choose, drop_when, open_game, place_of, wait_for }
+import ./player { choose, drop_when, open_game, place_by_selector, place_of, wait_for }
 
 with test_tabs
 
@@ -41,4 +41,15 @@ test "the lettuce hangs a bite away from where the top turtle has to get to" {
   // That's 38 of lean, 15 to the mouth, and 7.5 to the lettuce's middle.
   y = -place_of(tab, 0).1 - 3.0
   expect tab.attribute(css(".prize"), "transform") == "translate(60.5 {y})"
+}
+
+test "a collapse is marked at the front corner of the flat that was missed" {
+  tab = open_game()
+  tab.press("space")
+  wait(500ms)
+
+  // The turtle is drawn at 1.5 times the usual size, and its back is 13.2 from the ground.
+  expect measure(tab, ".turtle:nth-last-child(2) .flat", "width") * 1.5 == 24.0
+  (x, height) = place_by_selector(tab, ".crack")
+  expect x == place_of(tab, 1).0 + 12.0 and height.is_near(13.2, 0.001)
 }

@@ -17,6 +17,7 @@ test "starting again in the middle of a drop leaves nothing of it behind" {
   tab = open_game()
   drop_when(tab, "firm")
   wait(400ms)
+  expect tab.attribute(css("progress"), "max") == "38" and tab.value(css("progress")) == "8"
   tab.click("Start again")
   wait(2s)
   expect tab.texts(css(".gauge span")) == ["6 turtles left", "38 cm to go"]
