@@ -20,6 +20,9 @@ pub type Round {
   // The tower is made of the level's turtles, in their order.
   claim @tower.stack.size <= @level.turtles.size
   claim every i in 0..@tower.stack.size { @tower.stack[i].turtle == @level.turtles[i] }
+  // The lettuce is the level's, and weighs on the top turtle's mouth.
+  claim @lettuce.weight == @level.lettuce_weight
+  claim @lettuce.moment == @level.lettuce_weight * @level.turtles[0].mouth()
   // The outcome tells the truth about the tower.
   claim is_true_of(@outcome, @tower, @level, @lettuce)
 
@@ -28,11 +31,21 @@ spec fn is_true_of(outcome: Outcome, tower: Tower, level: Level, lettuce: Load) 
   has_turtles_left = tower.stack.size < level.turtles.size
   match outcome {
     :building => not reaches and has_turtles_left
-    :missed(collapse) => not reaches and has_turtles_left and collapse.joint == tower.stack.size
+    :missed(collapse) => not reaches and has_turtles_left and is_miss_of(collapse, tower, level)
     :short => not reaches and not has_turtles_left
     :overloaded(collapse) => reaches and collapse.stack == tower.stack and collapse.extra == lettuce
     :fed => reaches and stands(tower.stack, lettuce)
   }
+}
+
+// What falls in a miss is this whole tower, off the level's next turtle, with no lettuce on it.
+spec fn is_miss_of(collapse: Collapse, tower: Tower, level: Level) -> Bool {
+  size = tower.stack.size
+  collapse.joint == size
+    and collapse.stack.size == size + 1
+    and collapse.stack[..size] == tower.stack
+    and level.turtles.get(size) == collapse.stack[size].turtle
+    and collapse.extra == no_load
 }
 
 pub fn Round.new(level: Level) -> Round {
@@ -46,10 +59,21 @@ pub fn Round.new(level: Level) -> Round {
 }
 
 // How much further the tower has to lean.
-pub fn Round.gap(self) -> Int { max(@level.distance - @tower.lean(), 0) }
+pub fn Round.gap(self) -> Int {
+  claim if result != 0 { result > 0 and @tower.lean() + result == @level.distance }
+
+  // The player is told "Reached!" just when the round has been won.
+  claim (result == 0) == (@outcome is :fed | :overloaded(_))
+
+  max(@level.distance - @tower.lean(), 0)
+}
 
 // The turtles that aren't in the tower yet, with the next one first.
-pub fn Round.waiting(self) -> [Turtle] { @level.turtles[@tower.stack.size..] }
+pub fn Round.waiting(self) -> [Turtle] {
+  claim @tower.stack.map(placed => placed.turtle) + result == @level.turtles
+
+  @level.turtles[@tower.stack.size..]
+}
 
 fn Round.next_at(self, x: Int) -> Placed {
   require @outcome == :building
@@ -74,6 +98,9 @@ pub fn Round.drop(edit self, x: Int) {
 
   // Earlier placements never shift.
   claim @tower.stack == if @outcome is :missed(_) { before } else { before + [under] }
+
+  // A miss is shown where it happened.
+  claim if @outcome is :missed(collapse) { collapse.stack == before + [under] }
 
   // The player's warning can be trusted. A tower falls at once just when its footing was off, and
   // it can bear the lettuce just when none of its footings was shaky.
@@ -117,5 +144,18 @@ pub fn Round.stars(self) -> Stars {
 }
 
 pub fn Stars.count(self) -> Int {
+  claim result == one_if(@has_reached) + one_if(@has_held) + one_if(@has_spared)
+
   [@has_reached, @has_held, @has_spared].count(is_won => is_won)
+}
+
+spec fn one_if(is_won: Bool) -> Int {
+  if is_won { 1 } else { 0 }
+}
+
+// A round that's lost or unfinished has no star, a win has at least one, and a fall never has
+// three.
+pub proof fn stars_follow_the_outcome(round: Round) {
+  claim (round.stars().count() > 0) == (round.outcome is :fed | :overloaded(_))
+  claim (round.stars().count() == 3) == (round.outcome == :fed and round.waiting().size > 0)
 }

@@ -25,6 +25,19 @@ test "a miss ends the round" {
   expect play([-11]).stars().count() == 0
 }
 
+test "a miss's collapse is of the tower on the turtle that it missed, without the lettuce" {
+  // The first two turtles balance at -6, and the third one's flat reaches 12 each way.
+  x = each(-19, 7)
+  expect play([-10, x]).outcome is :missed(collapse)
+    and collapse.stack.map(placed => (placed.turtle.weight, placed.x)) == [(2, 0), (3, -10), (8, x)]
+    and collapse.joint == 2
+    and collapse.extra == no_load
+}
+
+test "a tower that leans the wrong way has further to go than it began with" {
+  expect play([10]).gap() == 18
+}
+
 test "a tower that uses every turtle and doesn't reach falls short" {
   round = play([0, 0, -14])
   expect round.outcome == :short
@@ -35,6 +48,7 @@ test "a careful tower holds the lettuce" {
   round = play([-5, -12, -20])
   expect round.outcome == :fed
   expect round.stars() == Stars { has_reached: true, has_held: true, has_spared: false }
+  expect round.stars().count() == 2 and round.gap() == 0
 }
 
 test "a tower that just touches the lettuce reaches it, here with a turtle to spare" {
@@ -50,4 +64,5 @@ test "the lettuce brings a greedy tower down from its highest shaky joint" {
 
   second_shaky = play([-5, -15, -20])
   expect second_shaky.outcome is :overloaded(collapse) and collapse.joint == 2
+  expect second_shaky.stars().count() == 1
 }
