@@ -1,5 +1,5 @@
 // A round as it unfolds in time. The rules settle a drop at once, and these phases act it out.
-import ./balance { load_of, no_load }
+import ./balance { load_of, no_load, stands }
 import ./level { Level }
 import ./round { Round }
 import ./stroll { Step, Stroll }
@@ -40,8 +40,25 @@ pub type Play {
 }
   // A turtle only strolls while the round can take another drop.
   claim if @phase is :strolling | :lifting { @round.outcome == :building }
+  // A tower that missed is never carried, only a win has a bite, and no round is cut short.
+  claim if @phase == :carrying { @round.outcome is not :missed(_) }
+  claim if @phase == :biting { @round.outcome is :fed | :overloaded(_) }
+  claim if @phase is :ending | :over { @round.outcome != :building }
+  // Whatever is done to a play, its level and pace stay, and no earlier placement shifts.
+  claim every method {
+    earlier = old @round.tower.stack
+    @round.level == old @round.level
+      and identical(@pace, old @pace)
+      and @round.tower.stack.size >= earlier.size
+      and @round.tower.stack[..earlier.size] == earlier
+  }
 
-pub fn Play.new(level: Level, pace: F64) -> Play { Play { round: Round(level), pace } }
+pub fn Play.new(level: Level, pace: F64) -> Play {
+  claim result.round.level == level and identical(result.pace, pace)
+  claim result.phase == :strolling and result.round.tower.stack.size == 1
+
+  Play { round: Round(level), pace }
+}
 
 // How far through its phase the play is, from 0 to 1.
 pub fn Play.progress(self) -> F64 { min(@seconds / (duration(@phase) else return 1.0), 1.0) }
@@ -57,19 +74,62 @@ pub fn Play.walker(self) -> Step { Stroll(@round.waiting()[0], @pace).step_at(@s
 // The whole number at which the walker would take the tower. It's rounded toward the plumb line,
 // so a flat that's drawn under the line is never judged a miss.
 fn Play.spot(self) -> Int {
-  x = @walker().x
-  exact = x + balance_point(@round.tower.stack)
+  claim is_fair(result, @walker().x, balance_point(@round.tower.stack))
+
+  round_toward_line(@walker().x, balance_point(@round.tower.stack))
+}
+
+fn round_toward_line(x: F64, line: F64) -> Int {
+  claim is_fair(result, x, line)
+
+  exact = x + line
   (if x < 0.0 { exact.ceil() } else { exact.floor() }).to_int_clamped()
+}
+
+// A turtle that's `x` from a plumb line at `line` is moved by a centimeter at most, and never away
+// from the line. The thousandths allow for the rounding of floats, which is far finer within 10 km.
+spec fn is_fair(spot: Int, x: F64, line: F64) -> Bool {
+  moved = F64(spot) - line - x
+  if x.abs() <= 1e6 and line.abs() <= 1e6 {
+    if x < 0.0 { -0.001 <= moved <= 1.001 } else { -1.001 <= moved <= 0.001 }
+  } else {
+    true
+  }
 }
 
 // What a press would come to right now, or none if it would do nothing.
 pub fn Play.footing(self) -> Footing? {
+  claim (result is none) == (@phase != :strolling)
+  claim if result is some(footing) { footing == @round.footing(@spot()) }
+
   if @phase == :strolling { @round.footing(@spot()) } else { none }
 }
 
 pub fn Play.press(edit self) {
   claim if old @phase != :strolling { identical(self, old self) }
   claim if old @phase == :strolling { @phase is :dropping(_) }
+
+  // It makes just one drop, where the walker is, and moves no earlier turtle.
+  claim if old @phase == :strolling {
+    under = Placed { turtle: old @round.waiting()[0], x: (old self).spot() }
+    if @round.outcome is :missed(collapse) {
+      collapse.stack == old @round.tower.stack + [under]
+        and @round.tower.stack == old @round.tower.stack
+    } else {
+      @round.tower.stack == old @round.tower.stack + [under]
+    }
+  }
+
+  // What comes of it is what the bob warned of, and the note on the landing says so.
+  claim if (old self).footing() is some(warning) {
+    (@round.outcome is :missed(_)) == (warning == :off)
+      and stands(@round.tower.stack, @round.lettuce)
+        == (stands(old @round.tower.stack, @round.lettuce) and warning != :shaky)
+      and @landing?.footing == warning
+      and @landing?.gain == @round.tower.lean() - old @round.tower.lean()
+      and @landing?.is_perfect
+        == (warning == :firm and (old @round).footing((old self).spot() - 1) != :firm)
+  }
 
   if @phase != :strolling { return }
   (from, spot) = (@walker(), @spot())
@@ -85,6 +145,13 @@ pub fn Play.press(edit self) {
 pub fn Play.advance(edit self, seconds: F64) -> Bool {
   // Only a press changes the tower.
   claim identical(@round, old @round)
+
+  // A turtle strolls for as long as the player likes, and a finished round stays finished.
+  claim result == not identical(@phase, old @phase)
+  claim if old @phase is :strolling | :over { not result }
+
+  // A win never skips its bite.
+  claim if result and @phase == :ending and @round.stars().has_reached { old @phase == :biting }
 
   @seconds += seconds
   if @seconds < (duration(@phase) else return false) { return false }
@@ -121,6 +188,11 @@ pub fn Play.has_bitten(self) -> Bool {
 }
 
 pub fn Play.collapse(self) -> Collapse? {
+  claim (result is none) == (@round.outcome is :building | :short | :fed)
+  claim if result is some(collapse) {
+    @round.outcome == :missed(collapse) or @round.outcome == :overloaded(collapse)
+  }
+
   match @round.outcome {
     :missed(collapse) | :overloaded(collapse) => collapse
     else => none

@@ -1,3 +1,4 @@
+import ./aims { is_time_to_press, plain_aims, play_for }
 import ./garden
 import ./scene
 
@@ -28,6 +29,36 @@ test "a second press, while the tower is still landing, does nothing" {
   play.press()
   play.press()
   expect play.round.tower.stack.size == 2
+}
+
+test "a press takes the turtle at the nearest whole number on the plumb line's side" {
+  // The first turtle sets out from -32.7, at 23 cm a second. It passes the line at 1.42 seconds.
+  (seconds, place) = each((1.0, -9), (1.4, 0), (1.45, 0), (1.5, 1), (1.7, 6))
+  var play = first_play()
+  _ = play.advance(seconds)
+  play.press()
+  expect play.round.tower.stack.map(placed => placed.x) == [0, place]
+}
+
+test "however it's timed, a press puts one turtle where it was seen, and does as the bob warned" {
+  for lettuce in garden.lettuces {
+    for plan in plain_aims() {
+      var play = play_for(lettuce)
+      while play.round.outcome == :building {
+        _ = play.advance(frame)
+        if not is_time_to_press(play, plan) { continue }
+        (before, warning, seen) = (copy play.round.tower.stack, play.footing(), play.walker().x)
+        play.press()
+
+        landed = play.collapse()?.stack else play.round.tower.stack
+        expect landed.size == before.size + 1 and landed[..before.size] == before
+        line = F64(before.sum(placed => placed.x * placed.turtle.weight))
+          / F64(before.sum(placed => placed.turtle.weight))
+        expect (F64(landed[before.size].x) - line - seen).abs() < 1.0
+        expect (play.round.outcome is :missed(_)) == (warning == :off)
+      }
+    }
+  }
 }
 
 test "each good drop is carried and lifted, and the last ends in a bite" {

@@ -36,7 +36,9 @@ pub fn Tower.set_on(edit self, under: Placed) -> Collapse? {
   claim (result is none) == balances(old @stack, no_load, under)
   claim if result is none { @stack == old @stack + [under] } else { identical(self, old self) }
   claim if result is some(collapse) {
-    collapse.stack == @stack + [under] and collapse.joint == @stack.size and collapse.extra == no_load
+    collapse.stack == @stack + [under]
+      and collapse.joint == @stack.size
+      and collapse.extra == no_load
   }
 
   taller = @stack + [under]

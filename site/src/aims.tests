@@ -1,0 +1,43 @@
+// The ways that a player might time a press, for tests that play whole rounds without a page.
+import ./garden { Lettuce }
+import ./play { Play }
+
+pub type Aim =
+  | too_early  // A miss, as the turtle sets out.
+  | tip        // The very front of the flat, which is shaky if the lettuce has weight.
+  | green      // The front of the firm part.
+  | back       // As far back as the line ever gets, which is while the turtle turns at the edge.
+  | homeward   // The front half of the flat, as the turtle walks back.
+  | too_late   // A miss, once it has walked back too far.
+
+// One for each drop, and the last one stands for any further drops.
+pub type Aims = List<Aim> where 1 <= it.size <= 11
+
+pub type LettuceIndex = Int where 0 <= it <= 5
+
+// Each aim from start to finish, and each in turn after one good drop and after two careless ones.
+pub fn plain_aims() -> List<Aims> {
+  var plans = List<Aims>()
+  for aim in Aim.all {
+    plans.push([aim])
+    plans.push([:green, aim])
+    plans.push([:back, :tip, aim])
+  }
+
+  plans
+}
+
+pub fn play_for(lettuce: Lettuce) -> Play { Play(lettuce.level(), lettuce.pace) }
+
+pub fn is_time_to_press(play: Play, aims: Aims) -> Bool {
+  footing = play.footing() else return false
+  step = play.walker()
+  match aims[min(play.round.tower.stack.size, aims.size) - 1] {
+    :too_early => true
+    :tip => footing != :off
+    :green => footing == :firm
+    :back => step.facing < 0.5
+    :homeward => step.facing == -1.0 and step.x < -0.5 * F64(play.round.waiting()[0].half_flat)
+    :too_late => step.facing == -1.0 and footing == :off
+  }
+}
