@@ -114,3 +114,26 @@ test "wherever the line is drawn over the green, the footing is firm" {
     }
   }
 }
+
+test "wherever the line is drawn well over the stripes, the footing is shaky" {
+  var later_drops_seen = 0
+  for lettuce in garden.lettuces {
+    var play = play_for(lettuce)
+    while play.round.outcome == :building {
+      _ = play.advance(frame)
+      footing = play.footing() else continue
+      half_flat = F64(play.round.waiting()[0].half_flat)
+      green_ends = half_flat - scene.shaky_length(play.round)
+
+      // Rounding may give the player the first centimeter of the stripes.
+      if green_ends + 1.0 < -play.walker().x < half_flat {
+        expect footing == :shaky
+        if play.round.tower.stack.size > 1 { later_drops_seen += 1 }
+      }
+
+      if play.seconds > 6.0 and footing == :firm { play.press() }
+    }
+  }
+
+  expect later_drops_seen > 20
+}

@@ -22,6 +22,23 @@ test "the walker's flat is drawn at its true width, with stripes where the lettu
   expect -10.0 < place_of(tab, 1).0 <= -9.0
 }
 
+test "the stripes are drawn afresh for each turtle, and the bob is shaky over them" {
+  set_time_limit(120s)
+  tab = open_game()
+  choose(tab, "Butterhead")
+  drop_when(tab, "shaky")
+  wait_for(tab, "shaky")
+
+  // Turtles of 4 and 8, at 0 and -12, balance at -8. With the lettuce, that's (15 - 96) / 13.
+  length = 8.0 - 81.0 / 13.0
+  expect (measure(tab, ".firm-part", "x"), measure(tab, ".firm-part", "width")) == (-15.0, 30.0)
+  expect measure(tab, ".shaky-part", "width").is_near(length, 0.001)
+  expect measure(tab, ".shaky-part", "x").is_near(15.0 - length, 0.001)
+  expect -16.0 < place_of(tab, 2).0 <= -15.0
+  wait_for(tab, "firm")
+  expect -14.0 < place_of(tab, 2).0 <= -13.0
+}
+
 test "the flat on the screen is under the bob just when the bob lights up" {
   set_time_limit(120s)
   tab = open_game()
