@@ -15,13 +15,15 @@ pub type Aims = List<Aim> where 1 <= it.size <= 11
 
 pub type LettuceIndex = Int where 0 <= it <= 5
 
-// Each aim from start to finish, and each in turn after one good drop and after two careless ones.
+// Each aim from start to finish, and then after one good drop, after two careless ones, and under
+// the tallest tower that there can be.
 pub fn plain_aims() -> List<Aims> {
   var plans = List<Aims>()
   for aim in Aim.all {
     plans.push([aim])
     plans.push([:green, aim])
     plans.push([:back, :tip, aim])
+    plans.push(List.filled(10, Aim.back) + [aim])
   }
 
   plans

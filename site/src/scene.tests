@@ -1,35 +1,73 @@
-import ./aims { LettuceIndex }
-import ./garden
+import ./aims { Aims, LettuceIndex, is_time_to_press, plain_aims, play_for }
+import ./garden { Lettuce }
 import ./pose { shell_height }
+import ./tower { Footing }
 
 const frame = 1.0 / 60.0
 
 test "nothing jumps between frames, and the turtles in the tower keep their distances" {
   for lettuce in garden.lettuces {
-    var play = Play(lettuce.level(), lettuce.pace)
-    var last = scene_of(play)
-    while play.phase != :over {
-      if play.footing() == :firm { play.press() }
-      _ = play.advance(frame)
-
-      scene = scene_of(play)
-      expect scene.turtles.map(drawn => drawn.turtle) == play.round.level.turtles
-      for i, drawn in scene.turtles {
-        expect (drawn.x - last.turtles[i].x).hypot(drawn.y - last.turtles[i].y) < 8.0
-      }
-
-      stack = play.round.tower.stack
-      settled = if play.phase is :dropping(_) { stack.size - 1 } else { stack.size }
-      for i in 1..settled {
-        (upper, lower) = (scene.turtles[i - 1], scene.turtles[i])
-        expect (upper.x - lower.x).is_near(F64(stack[i - 1].x - stack[i].x), 0.001)
-        expect (upper.y - lower.y).is_near(shell_height(lower.turtle), 0.001)
-      }
-
-      last = scene
-    }
+    for plan in plain_aims() { watch(lettuce, plan) }
   }
 }
+
+test "the picture is as true for any mix of drops" (index: LettuceIndex, plan: Aims) {
+  watch(garden.lettuces[index], plan)
+}
+
+// Plays a round to its end, and checks the picture at every frame.
+fn watch(lettuce: Lettuce, plan: Aims) {
+  var play = play_for(lettuce)
+  var last = scene_of(play).turtles
+  var warnings = List<Footing>()
+  while play.phase != :over {
+    if is_time_to_press(play, plan) {
+      warnings.push(play.footing() else panic("nobody is strolling"))
+      play.press()
+    }
+
+    _ = play.advance(frame)
+    drawn = scene_of(play).turtles
+    expect drawn.map(pose => pose.turtle) == play.round.level.turtles
+
+    // The turtles that fall are those above the joint. They tip as one piece, and then fly apart.
+    since_ending = play.since_ending()
+    fallers = if since_ending is none { 0 } else { play.collapse()?.joint else 0 }
+    for i, pose in drawn {
+      step = distance(pose, last[i])
+      expect step < 8.0
+      if since_ending is some(seconds) and seconds > 0.0 {
+        // One that's right on the corner of the flat turns without going anywhere.
+        has_moved = step > 0.0 or pose.tilt != last[i].tilt
+        if i >= fallers { expect not has_moved } else if not pose.is_on_foot { expect has_moved }
+      }
+    }
+
+    stack = play.collapse()?.stack else play.round.tower.stack
+    settled = if play.phase is :dropping(_) { stack.size - 1 } else { stack.size }
+    for i in 1..settled {
+      (upper, lower) = (drawn[i - 1], drawn[i])
+      (across, up) = (F64(stack[i - 1].x - stack[i].x), shell_height(lower.turtle))
+      if i > fallers {
+        expect (upper.x - lower.x).is_near(across, 0.001)
+        expect (upper.y - lower.y).is_near(up, 0.001)
+      } else if i < fallers and (since_ending else 0.0) <= 0.6 {
+        expect distance(upper, lower).is_near(across.hypot(up), 0.001)
+      }
+    }
+
+    // Until the end, a turtle sweats just if its own drop was shaky.
+    if since_ending is none and not (play.round.outcome is :missed(_)) {
+      for i, warning in warnings {
+        expect (drawn[i + 1].mood == :nervous) == (warning == :shaky)
+      }
+    }
+
+    last = drawn
+  }
+}
+
+fn distance(a: Pose, b: Pose) -> F64 { (a.x - b.x).hypot(a.y - b.y) }
 
 test "a hanging tower's balance point is drawn on the plumb line" {
   var play = Play(garden.lettuces[2].level(), 1.0)
