@@ -1,7 +1,7 @@
 // The lettuces that can be played for, and how each one's level is worked out.
 import random
 import time { Date }
-import ./level { Level, lettuce_load }
+import ./level { Level, all_grow, lettuce_load }
 import ./tower { Footing, Tower }
 import ./turtle { Breed, Placed, Turtle }
 
@@ -113,6 +113,9 @@ pub fn daily(date: Date) -> Lettuce {
 }
 
 pub fn Lettuce.level(self) -> Level {
+  claim result.turtles.map(turtle => turtle.breed) == [tiny_turtle.breed] + @breeds
+  claim result.lettuce_weight == @weight
+
   turtles = line_up(@breeds)
   distance = flawless_lean(turtles[..turtles.size - 1], @weight) * @greed / 100
   Level { turtles, distance, lettuce_weight: @weight }
@@ -127,13 +130,20 @@ table build(breed: Breed) -> (Int, Int) {
 }
 
 fn line_up(breeds: [Breed]) -> List<Turtle> {
+  claim all_grow(result)
+  claim result.map(turtle => turtle.breed) == [tiny_turtle.breed] + breeds
+
   var turtles: List<Turtle> = [tiny_turtle]
   for i, breed in breeds {
     (flat_percent, weight_percent) = build(breed)
     size = first_walker_size + i * growth
     carried = turtles.sum(turtle => turtle.weight)
     weight = max(carried * weight_percent / 100, turtles[i].weight + tiny_turtle.weight)
-    turtles.push(Turtle { breed, size, half_flat: size * flat_percent / 100, weight })
+    half_flat = size * flat_percent / 100
+
+    // Turtle's `where` would only find a bad flat once somebody had chosen that lettuce.
+    prove 1 <= half_flat <= size
+    turtles.push(Turtle { breed, size, half_flat, weight })
   }
 
   turtles

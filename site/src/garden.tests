@@ -24,6 +24,13 @@ test "the first level is as worked out by hand" {
   expect level.distance == 38
 }
 
+test "pancakes, domes and snappers are as worked out by hand" {
+  // Their sizes are 15, 18, 21 and 24, and they carry 4, 12, 26 and 62.
+  turtles = line_up([:pancake, :box, :snapper, :dome])
+  expect turtles.map(turtle => turtle.half_flat) == [6, 13, 15, 16, 15]
+  expect turtles.map(turtle => turtle.weight) == [4, 8, 14, 36, 117]
+}
+
 test "each lettuce in the garden can be won with three stars, and hangs further than the last" {
   for i, lettuce in lettuces {
     expect flawless_stars(lettuce) == 3

@@ -6,7 +6,19 @@ import ./turtle { Positive, Turtle }
 pub data Level { turtles: List<Turtle>, distance: Positive, lettuce_weight: Size }
   where turtles.size >= 2 and are_ever_larger(turtles)
 
+// Each turtle is larger and heavier than all of those before it.
+pub spec fn all_grow(turtles: [Turtle]) -> Bool {
+  every later in 0..turtles.size {
+    every earlier in 0..later {
+      turtles[earlier].size < turtles[later].size
+        and turtles[earlier].weight < turtles[later].weight
+    }
+  }
+}
+
 fn are_ever_larger(turtles: [Turtle]) -> Bool {
+  claim result == all_grow(turtles)
+
   for i in 1..turtles.size {
     if turtles[i].size <= turtles[i - 1].size or turtles[i].weight <= turtles[i - 1].weight {
       return false
