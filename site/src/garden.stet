@@ -95,6 +95,9 @@ pub fn Lettuce.next(self) -> Lettuce? {
 
 // Everyone gets the same lettuce on the same date.
 pub fn daily(date: Date) -> Lettuce {
+  // Stars are saved by id, so each day's are its own.
+  claim result.id == "daily-{date}" and result.date == date
+
   var rng = random.new(date.year * 10_000 + date.month * 100 + date.day)
   var breeds: List<Breed> = [:box]
   for _ in 0..rng.between(7, 9) { breeds.push(Breed.all[rng.below(Breed.all.size)]) }
@@ -110,6 +113,11 @@ pub fn daily(date: Date) -> Lettuce {
     pace: 1.0,
     hue: rng.between(60, 160),
   }
+}
+
+// No salad's stars are ever taken for those of a lettuce in the garden.
+pub proof fn salads_are_not_in_the_garden(date: Date) {
+  claim every lettuce in lettuces { lettuce.id != daily(date).id }
 }
 
 pub fn Lettuce.level(self) -> Level {

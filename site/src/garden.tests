@@ -48,3 +48,44 @@ test "a salad is the same all day, and different the next" {
   expect daily(day(7)).level() == daily(day(7)).level()
   expect daily(day(7)).level() != daily(day(8)).level()
 }
+
+test "for ten years, no salad has the id of another, or is served twice" {
+  var ids = Set.of(lettuces.map(lettuce => lettuce.id))
+  var recipes = Set<(List<Breed>, Int, Int)>()
+  for days_on in 0..3653 {
+    salad = daily(day(days_on))
+    recipe = (salad.breeds, Int(salad.weight), salad.hue)
+    expect not ids.has(salad.id) and not recipes.has(recipe)
+    ids.add(salad.id)
+    recipes.add(recipe)
+  }
+
+  // Chance alone gives some twenty of them the same turtles and weight as another.
+  expect Set.of(recipes.keys().map(recipe => (copy recipe.0, recipe.1))).size > 3600
+}
+
+test "a date's salad doesn't change from one version of the game to the next" {
+  salad = daily(day(7))
+  expect salad.id == "daily-2027-01-08" and salad.weight == 2
+  expect salad.breeds
+    == [:box, :pancake, :box, :snapper, :dome, :snapper, :snapper, :dome, :snapper]
+}
+
+// Seven to nine turtles follow the first walker.
+type SaladBreeds = List<Breed> where 7 <= it.size <= 9
+
+test "any salad that the dice could make can be won with three stars" (breeds: SaladBreeds) {
+  salad = Lettuce { ..daily(day(0)), breeds: [Breed.box] + breeds, weight: each(1, 2, 3) }
+  expect flawless_stars(salad) == 3
+}
+
+test "the garden goes in order, under the ids that players' stars are saved by" {
+  var ids = List<Text>(), lettuce = lettuces.first()
+  while lettuce is some(current) {
+    ids.push(current.id)
+    lettuce = current.next()
+  }
+
+  expect ids == ["little-gem", "butterhead", "romaine", "lollo-rosso", "frisee", "iceberg"]
+  expect daily(day(0)).next() is none
+}

@@ -1,3 +1,4 @@
+import time { Date }
 import ./aims { is_time_to_press, plain_aims, play_for }
 import ./garden
 import ./scene
@@ -71,6 +72,16 @@ test "each good drop is carried and lifted, and the last ends in a bite" {
 test "sharp timing wins three stars on every lettuce, at 60 frames a second" {
   for lettuce in garden.lettuces {
     var play = Play(lettuce.level(), lettuce.pace)
+    _ = play_out(edit play, [:firm])
+    expect play.round.stars().count() == 3
+  }
+}
+
+test "sharp timing wins three stars on every day's salad for two years too" {
+  set_time_limit(120s)
+  first_day = Date.parse("2027-01-01") else panic("that isn't a date")
+  for days_on in 0..730 {
+    var play = play_for(garden.daily(first_day.plus_days(days_on) else panic("that's too late")))
     _ = play_out(edit play, [:firm])
     expect play.round.stars().count() == 3
   }
