@@ -10,7 +10,7 @@ import ./sound
 // A hidden tab gets no frames, so a long gap between two counts as only this many milliseconds.
 const longest_frame = 50.0
 
-live saved = storage.slot("records", Records {})
+live saved = storage.slot("records", Records())
 
 pub var lettuce: Lettuce = @saved.value.first_unreached() else todays_salad()
 pub var current = Play(@lettuce.level(), @lettuce.pace)
@@ -35,8 +35,10 @@ task keep_time {
 pub fn press() {
   sound.wake()
   @current.press()
-  (id, stars) = (copy @lettuce.id, @current.round.stars().count())
-  if stars > best_stars(@lettuce) { @saved.change(it => it.add(id, stars)) }
+  if @current.round.stars().count() > best_stars(@lettuce) {
+    (id, round) = (copy @lettuce.id, copy @current.round)
+    @saved.change(it => it.add(id, round))
+  }
 }
 
 pub fn start(chosen: Lettuce) {

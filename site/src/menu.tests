@@ -1,5 +1,5 @@
 import test_tabs { BrowserTab, css, wait }
-import ./player { choose, drop_when, open_game, place_of, read_result }
+import ./player { choose, drop_when, open_game, place_of, read_result, wait_for }
 
 with test_tabs
 
@@ -68,6 +68,55 @@ test "a greedy win falls from its highest shaky joint, and doesn't lower a bette
   expect stars_shown(tab) == [1, 3, 0, 0, 0, 0, 0]
 
   tab.press("space")
+  expect tab.texts(css(".chooser")) == ["Romaine"]
+}
+
+test "a win of one star is saved as one, and a better win of two as two" {
+  set_time_limit(120s)
+  tab = open_with(`{"stars": {"little-gem": 3}}`)
+
+  // One shaky drop loses the star for standing, and two timid ones that for a spare turtle.
+  drop_when(tab, "shaky")
+  for _ in 0..2 {
+    wait_for(tab, "firm")
+    wait(700ms)
+    tab.press("space")
+  }
+
+  for _ in 0..4 { drop_when(tab, "firm") }
+  expect tab.texts(css(".gauge span")) == ["0 turtles left", "Reached!"]
+  expect stars_shown(tab) == [3, 1, 0, 0, 0, 0, 0]
+
+  tab.press("r")
+  for _ in 0..5 { drop_when(tab, "shaky") }
+  expect tab.texts(css(".gauge span")) == ["2 turtles left", "Reached!"]
+  tab.reload()
+  expect stars_shown(tab) == [3, 2, 0, 0, 0, 0, 0]
+  expect tab.stored(:local, "records") == `{"stars":{"little-gem":3,"butterhead":2}}`
+}
+
+test "a round that's lost or left saves nothing" {
+  tab = open_game()
+  drop_when(tab, "firm")
+  expect tab.stored(:local, "records") is none
+  drop_when(tab, "off")
+  expect read_result(tab)[0] == "Turtles overboard!"
+  expect tab.stored(:local, "records") is none
+}
+
+test "a win keeps the stars that another tab won meanwhile" {
+  set_time_limit(120s)
+  tab = open_game()
+  for _ in 0..4 { drop_when(tab, "firm") }
+
+  // This tab hasn't heard of the other's save by the time of its own.
+  tab.store(:local, "records", `{"stars": {"romaine": 2}}`, is_heard: false)
+  drop_when(tab, "firm")
+  expect stars_shown(tab) == [3, 0, 2, 0, 0, 0, 0]
+}
+
+test "a returning player starts at the first lettuce that they haven't reached" {
+  tab = open_with(`{"stars": {"little-gem": 1, "butterhead": 2, "lollo-rosso": 3}}`)
   expect tab.texts(css(".chooser")) == ["Romaine"]
 }
 
