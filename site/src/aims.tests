@@ -1,5 +1,4 @@
 // The ways that a player might time a press, for tests that play whole rounds without a page.
-import ./garden { Lettuce }
 import ./play { Play }
 
 pub type Aim =
@@ -28,8 +27,6 @@ pub fn plain_aims() -> List<Aims> {
 
   plans
 }
-
-pub fn play_for(lettuce: Lettuce) -> Play { Play(lettuce.level(), lettuce.pace) }
 
 pub fn is_time_to_press(play: Play, aims: Aims) -> Bool {
   footing = play.footing() else return false

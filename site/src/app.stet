@@ -6,10 +6,16 @@ import ./game
 import ./help { Help }
 import ./keys
 import ./menu { Menu }
+import ./play { Play, play_for }
 import ./result { Result }
+import ./round { Round }
 import ./sky { Starfield }
 import ./stage { Stage }
 import ./toolbar { Toolbar }
+
+// Every play has its lettuce's level and pace, and every drop is made by a press.
+claim never uses Play.new except [play_for]
+claim never uses Round.drop except [Play.press]
 
 view Page() {
   <main class="dark" on.keydown={keys.hear(event)}>

@@ -3,7 +3,7 @@
 import locale
 import storage
 import ./garden { Lettuce }
-import ./play { Play }
+import ./play { play_for }
 import ./records { Records }
 import ./sound
 
@@ -13,7 +13,7 @@ const longest_frame = 50.0
 live saved = storage.slot("records", Records())
 
 pub var lettuce: Lettuce = @saved.value.first_unreached() else todays_salad()
-pub var current = Play(@lettuce.level(), @lettuce.pace)
+pub var current = play_for(@lettuce)
 
 // The game stands still while a dialog is open.
 pub type Dialog = menu | help
@@ -43,7 +43,7 @@ pub fn press() {
 
 pub fn start(chosen: Lettuce) {
   @lettuce = chosen
-  @current = Play(chosen.level(), chosen.pace)
+  @current = play_for(chosen)
   close_dialog()
 }
 

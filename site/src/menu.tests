@@ -1,4 +1,5 @@
-import test_tabs { BrowserTab, css, wait }
+import test_tabs { BrowserTab, css, open_blank_tab, wait }
+import time { Date }
 import ./player { choose, drop_when, open_game, place_of, read_result, wait_for }
 
 with test_tabs
@@ -26,6 +27,26 @@ test "choosing a lettuce starts its round, and hands the keys to the game" {
   expect tab.texts(css(".chooser, .left")) == ["Romaine", "8 turtles left"]
   expect tab.count(css(".pancake")) == 4
   expect tab.is_focused("Drop the tower")
+}
+
+// How far the first walker goes in a second.
+fn speed_shown(tab: BrowserTab) -> F64 {
+  wait(100ms)
+  from = place_of(tab, 1).0
+  wait(1s)
+  place_of(tab, 1).0 - from
+}
+
+test "each lettuce's turtles walk at its pace, however its round was started" {
+  // At a pace of 1, the first walker goes 23 cm a second, or 27.6 if it's a pancake.
+  tab = open_game()
+  expect speed_shown(tab).is_near(0.8 * 23.0, 0.05)
+  choose(tab, "Romaine")
+  expect speed_shown(tab).is_near(0.9 * 23.0, 0.05)
+  choose(tab, "Iceberg")
+  expect speed_shown(tab).is_near(1.1 * 27.6, 0.05)
+  tab.press("r")
+  expect speed_shown(tab).is_near(1.1 * 27.6, 0.05)
 }
 
 test "the turtle waits while the menu is open, and Space then drops the tower" {
@@ -131,4 +152,34 @@ test "a player who has reached the whole garden starts at the day's salad" {
   tab = open_with("\{\"stars\": \{{ids}}}")
   expect tab.texts(css(".chooser")) == ["Daily salad"]
   expect stars_shown(tab) == [2, 2, 2, 2, 2, 2, 0]
+}
+
+test "a salad's stars are those of the player's own date, and not of the day before" {
+  // A test begins at 09:00 UTC on 1 March, when it's still 28 February in Honolulu.
+  (zone, stars) = each(("Europe/London", 1), ("Pacific/Honolulu", 2))
+  tab = open_blank_tab()
+  tab.store(:local, "records", `{"stars": {"daily-2027-02-28": 2, "daily-2027-03-01": 1}}`)
+  tab.set_time_zone(zone)
+  tab.visit("/")
+  expect stars_shown(tab) == [0, 0, 0, 0, 0, 0, stars]
+}
+
+test "a page that's left open overnight offers the new day's salad" {
+  tab = open_with(`{"stars": {"daily-2027-03-01": 3}}`)
+  expect stars_shown(tab)[6] == 3
+
+  // No frames run while the help is open.
+  tab.press("?")
+  wait(24h)
+  tab.press("escape")
+  expect stars_shown(tab)[6] == 0
+}
+
+test "the browser makes the same salad as the rules do anywhere else" {
+  tab = open_game()
+  choose(tab, "Daily salad")
+  level = garden.daily(Date.parse("2027-03-01") else panic("that isn't a date")).level()
+  expect tab.texts(css(".weight")).reversed()
+    == level.turtles.map(turtle => turtle.weight.with_commas())
+  expect tab.texts(css(".gap")) == ["{level.distance} cm to go"]
 }

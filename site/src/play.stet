@@ -1,5 +1,6 @@
 // A round as it unfolds in time. The rules settle a drop at once, and these phases act it out.
 import ./balance { load_of, no_load, stands }
+import ./garden { Lettuce }
 import ./level { Level }
 import ./round { Round }
 import ./stroll { Step, Stroll }
@@ -58,6 +59,12 @@ pub fn Play.new(level: Level, pace: F64) -> Play {
   claim result.phase == :strolling and result.round.tower.stack.size == 1
 
   Play { round: Round(level), pace }
+}
+
+pub fn play_for(lettuce: Lettuce) -> Play {
+  claim result.round.level == lettuce.level() and identical(result.pace, lettuce.pace)
+
+  Play(lettuce.level(), lettuce.pace)
 }
 
 // How far through its phase the play is, from 0 to 1.

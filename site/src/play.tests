@@ -1,5 +1,5 @@
 import time { Date }
-import ./aims { is_time_to_press, plain_aims, play_for }
+import ./aims { is_time_to_press, plain_aims }
 import ./garden
 import ./scene
 

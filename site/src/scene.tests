@@ -1,5 +1,6 @@
-import ./aims { Aims, LettuceIndex, is_time_to_press, plain_aims, play_for }
+import ./aims { Aims, LettuceIndex, is_time_to_press, plain_aims }
 import ./garden { Lettuce }
+import ./play { play_for }
 import ./pose { shell_height }
 import ./tower { Footing }
 

@@ -13,6 +13,17 @@ test "a turtle walks to the edge, turns, and walks back" {
   expect stroll.step_at(3.09).facing == -1.0
 }
 
+test "a turtle's speed goes by its breed and the pace, and a snapper's comes in lurches" {
+  (breed, speed) = each((Breed.box, 10.0), (:pancake, 12.0), (:dome, 8.0), (:snapper, 8.5))
+  stroll = Stroll(Turtle { ..ambler, breed }, 0.5)
+
+  // A whole lurch takes as long as a steady walk would, but its first quarter goes further.
+  lurch = 1.0 / 1.1
+  expect (stroll.step_at(lurch).x - stroll.from).is_near(speed * lurch, 0.001)
+  ahead = stroll.step_at(lurch / 4.0).x - stroll.from - speed * lurch / 4.0
+  expect ahead.is_near(if breed == :snapper { 0.861 } else { 0.0 }, 0.001)
+}
+
 test "no turtle jumps, or steps off the world, and each brings its flat well under the line" {
   for lettuce in garden.lettuces {
     for walker in lettuce.level().turtles[1..] {
