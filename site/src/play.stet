@@ -191,6 +191,11 @@ pub fn Play.since_ending(self) -> F64? {
 
 // Whether the top turtle has the lettuce in its mouth yet.
 pub fn Play.has_bitten(self) -> Bool {
+  // It's never handed a lettuce that it didn't reach, and has every one that it did, even in a
+  // fall.
+  claim if result { @round.gap() == 0 }
+  claim if @phase is :biting | :ending | :over and @round.gap() == 0 { result }
+
   @round.stars().has_reached and @phase is :biting | :ending | :over
 }
 

@@ -62,6 +62,20 @@ test "however it's timed, a press puts one turtle where it was seen, and does as
   }
 }
 
+test "every walker of a round keeps to the round's pace" {
+  var play = Play(garden.lettuces[0].level(), 0.5)
+  var speeds = List<F64>()
+  while play.round.outcome == :building {
+    while play.phase != :strolling { _ = play.advance(frame) }
+    from = play.walker().x
+    _ = play.advance(1.0)
+    speeds.push(((play.walker().x - from) * 10.0).round() / 10.0)
+    play.press()
+  }
+
+  expect speeds == [11.5, 12.4, 13.3, 14.2, 15.1].list()
+}
+
 test "each good drop is carried and lifted, and the last ends in a bite" {
   var play = first_play()
   phases = play_out(edit play, [:firm])

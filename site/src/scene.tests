@@ -31,6 +31,11 @@ fn watch(lettuce: Lettuce, plan: Aims) {
     drawn = scene_of(play).turtles
     expect drawn.map(pose => pose.turtle) == play.round.level.turtles
 
+    // The walker is drawn just where a press would take it to be.
+    if play.phase == :strolling {
+      expect drawn[play.round.tower.stack.size].x == play.walker().x
+    }
+
     // The turtles that fall are those above the joint. They tip as one piece, and then fly apart.
     since_ending = play.since_ending()
     fallers = if since_ending is none { 0 } else { play.collapse()?.joint else 0 }
