@@ -1,5 +1,5 @@
 import test_tabs { becomes_true, css, wait }
-import ./player { drop_when, open_game, place_of, wait_for }
+import ./player { choose, drop_when, open_game, place_of, wait_for }
 
 with test_tabs
 
@@ -52,6 +52,23 @@ test "a drop says how much it gained, and is perfect only on the very tip" {
   tab.press("space")
   wait(500ms)
   expect tab.texts(css(".landing")) == ["+5 cm"]
+}
+
+test "a drop that loses ground says so, and so does a shaky one" {
+  tab = open_game()
+  choose(tab, "Butterhead")
+
+  // The first turtle turns 6.7 past the line. It's taken at 6, and is 8 of the tower's 12.
+  expect becomes_true(10s, () => place_of(tab, 1).0 > 6.0)
+  tab.press("space")
+  wait(500ms)
+  expect tab.texts(css(".landing")) == ["−4 cm"]
+  expect tab.texts(css(".gap")) == ["51 cm to go"]
+
+  // This one is taken 15 behind the line, and is 14 of the tower's 26.
+  drop_when(tab, "shaky")
+  wait(500ms)
+  expect tab.texts(css(".landing")) == ["Shaky! +8 cm"]
 }
 
 test "the last drop carries the top turtle's mouth to the lettuce, and it takes it" {

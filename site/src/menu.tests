@@ -1,6 +1,6 @@
 import test_tabs { BrowserTab, css, open_blank_tab, wait }
 import time { Date }
-import ./player { choose, drop_when, open_game, place_of, read_result, wait_for }
+import ./player { choose, drop_when, open_game, place_by_selector, place_of, read_result, wait_for }
 
 with test_tabs
 
@@ -14,6 +14,11 @@ fn open_with(saved: Str) -> BrowserTab {
 fn stars_shown(tab: BrowserTab) -> List<Int> {
   tab.click(css(".chooser"))
   shown = List.filled_by(7, i => tab.count(css(".dish:nth-child({i + 1}) .won")))
+  for i, stars in shown {
+    expect tab.attribute(css(".dish:nth-child({i + 1}) .stars"), "aria-label")
+      == "{stars} of 3 stars"
+  }
+
   tab.click("Close")
   shown
 }
@@ -22,7 +27,7 @@ test "choosing a lettuce starts its round, and hands the keys to the game" {
   tab = open_game()
   drop_when(tab, "firm")
   tab.click(css(".chooser"))
-  expect tab.texts(css(".dish small"))[0] == "38 cm, weighs 0"
+  expect tab.texts(css(".dish small"))[..2].list() == ["38 cm, weighs 0", "47 cm, weighs 1"]
   tab.click(css(".dish strong", text: "Romaine"))
   expect tab.texts(css(".chooser, .left")) == ["Romaine", "8 turtles left"]
   expect tab.count(css(".pancake")) == 4
@@ -47,6 +52,15 @@ test "each lettuce's turtles walk at its pace, however its round was started" {
   expect speed_shown(tab).is_near(1.1 * 27.6, 0.05)
   tab.press("r")
   expect speed_shown(tab).is_near(1.1 * 27.6, 0.05)
+}
+
+test "the turtle waits while the help is open" {
+  tab = open_game()
+  wait(300ms)
+  tab.press("?")
+  paused_at = place_of(tab, 1)
+  wait(1s)
+  expect place_of(tab, 1) == paused_at
 }
 
 test "the turtle waits while the menu is open, and Space then drops the tower" {
@@ -85,6 +99,10 @@ test "a greedy win falls from its highest shaky joint, and doesn't lower a bette
     "You got the lettuce, but it tipped the tower off the turtle that weighs 14.",
   ]
   expect tab.count(css(".canopy")) == 2
+
+  // It starts at the front of the third turtle's flat, which reaches 15, and the lettuce goes too.
+  expect place_by_selector(tab, ".crack").0.is_near(place_of(tab, 2).0 + 15.0, 0.001)
+  expect tab.count(css(".prize")) == 0 and tab.count(css(".mouthful")) == 1
   expect tab.texts(css(".result .won")) == ["Won: Reach the lettuce", "Won: Spare a turtle"]
   expect stars_shown(tab) == [1, 3, 0, 0, 0, 0, 0]
 
@@ -106,6 +124,8 @@ test "a win of one star is saved as one, and a better win of two as two" {
 
   for _ in 0..4 { drop_when(tab, "firm") }
   expect tab.texts(css(".gauge span")) == ["0 turtles left", "Reached!"]
+  expect read_result(tab)[0] == "One bite too many"
+  expect tab.texts(css(".result .won")) == ["Won: Reach the lettuce"]
   expect stars_shown(tab) == [3, 1, 0, 0, 0, 0, 0]
 
   tab.press("r")
@@ -182,4 +202,15 @@ test "the browser makes the same salad as the rules do anywhere else" {
   expect tab.texts(css(".weight")).reversed()
     == level.turtles.map(turtle => turtle.weight.with_commas())
   expect tab.texts(css(".gap")) == ["{level.distance} cm to go"]
+}
+
+test "a salad that's won after midnight counts for the day on which it was chosen" {
+  set_time_limit(120s)
+  tab = open_game()
+  choose(tab, "Daily salad")
+  tab.press("?")
+  wait(24h)
+  tab.press("escape")
+  while tab.texts(css(".gap")) != ["Reached!"] { drop_when(tab, "firm") }
+  expect tab.stored(:local, "records") == `{"stars":{"daily-2027-03-01":3}}`
 }

@@ -56,5 +56,6 @@ test "timid drops use up the turtles" {
   gap = tab.texts(css(".gap"))[0].strip_suffix(" to go") else ""
   expect read_result(tab)
     == ["Out of turtles", "The lettuce is still {gap} away. Drop nearer the front of each flat."]
+  expect tab.count(css(".prize")) == 1 and tab.count(css(".mouthful")) == 0
   expect gap == "{(38.0 - place_of(tab, 0).0).ceil()} cm"
 }

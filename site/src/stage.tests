@@ -1,5 +1,6 @@
 import test_tabs { BrowserTab, css, wait }
 import ./player { choose, drop_when, open_game, place_by_selector, place_of, wait_for }
+import ./garden
 
 with test_tabs
 
@@ -20,6 +21,46 @@ test "the walker's flat is drawn at its true width, with stripes where the lettu
   expect -13.0 < place_of(tab, 1).0 <= -12.0
   wait_for(tab, "firm")
   expect -10.0 < place_of(tab, 1).0 <= -9.0
+}
+
+// By how much an element's own transform enlarges it.
+fn scale_of(tab: BrowserTab, selector: Str) -> F64 {
+  (_, rest) = (tab.attribute(css(selector), "transform") else "").cut_text("scale(")
+  (number, _) = (rest else "").cut(')')
+  number.to_float() else panic("{selector} has no scale")
+}
+
+test "every breed's flat is drawn as wide as the rules have it" {
+  tab = open_game()
+  choose(tab, "Iceberg")
+  for rank, turtle in garden.lettuces[5].level().turtles {
+    drawn = ".turtle:nth-last-child({rank + 1})"
+    (scale, half_flat) = (scale_of(tab, drawn), F64(turtle.half_flat))
+    expect (measure(tab, "{drawn} .flat", "x") * scale).is_near(-half_flat, 0.001)
+    expect (measure(tab, "{drawn} .flat", "width") * scale).is_near(2.0 * half_flat, 0.001)
+  }
+}
+
+test "the green covers each walker's flat, and the tower and the lettuce stay in sight" {
+  set_time_limit(120s)
+  tab = open_game()
+  choose(tab, "Iceberg")
+
+  // These are a pancake, a box turtle, a snapper and a dome.
+  for i, half_flat in [13.0, 15.0, 16.0, 15.0] {
+    wait_for(tab, "firm")
+    walker = ".turtle:nth-last-child({i + 2})"
+    scale = scale_of(tab, walker) * scale_of(tab, "{walker} g:has(> .firm-part)")
+    expect (measure(tab, "{walker} .firm-part", "width") * scale).is_near(2.0 * half_flat, 0.001)
+
+    box = (tab.attribute(css(".stage"), "viewBox") else "").split(' ').list()
+    [left, top, width, _] = box.map(part => part.to_float() else 0.0) else panic("that's no box")
+    for (x, height) in [place_of(tab, 0), place_by_selector(tab, ".prize")] {
+      expect left + 15.0 < x < left + width - 10.0 and height + 15.0 < -top
+    }
+
+    tab.press("space")
+  }
 }
 
 test "the stripes are drawn afresh for each turtle, and the bob is shaky over them" {
