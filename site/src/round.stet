@@ -84,6 +84,9 @@ fn Round.next_at(self, x: Int) -> Placed {
 // How the next turtle would take the tower, if its middle were at `x`.
 pub fn Round.footing(self, x: Int) -> Footing {
   require @outcome == :building
+  spec under = Placed { turtle: @level.turtles[@tower.stack.size], x }
+  claim (result == :off) == not balances(@tower.stack, no_load, under)
+  claim if result != :off { (result == :firm) == balances(@tower.stack, @lettuce, under) }
 
   @tower.footing(@next_at(x), @lettuce)
 }
