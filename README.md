@@ -16,7 +16,7 @@ It's written in Stet, whose pages are experimental. It has only been tried in Ch
 - A stack stands only if all the weight above each shell balances over its flat part. The very ends count.
 - A collapse starts at the highest joint that fails.
 - Weights and offsets are whole numbers, and earlier placements never shift while the tower stands.
-- Each turtle is larger and heavier than the last.
+- Each turtle is larger and heavier than the last, and its flat fits on its shell.
 
 SPEC.md leaves these open, so they were decided here:
 
@@ -24,27 +24,49 @@ SPEC.md leaves these open, so they were decided here:
 - **There are three stars:** for reaching the lettuce, for staying up with it, and for having a turtle to spare. Any one is a win. A round is lost by a miss, or by running out of turtles.
 - **The tower leans by moving as one piece.** After each drop, the bottom turtle carries it until its balance point is back under the crane. The ground isn't a joint, and never fails.
 - **A turtle's place is rounded toward the plumb line,** so a flat that's drawn under the line is never a miss.
+- **A salad's stars belong to its date,** by the player's own calendar, even if the round runs past midnight.
 - **There's no clock.** A turtle paces to and fro until you press.
 
 ## What's proved
 
 These hold for any turtles and any drops, short of numbers so large that they overflow, where the code panics.
 
+**The tower**
+
 - A tower in play balances over every shell, and a drop is a miss exactly when it wouldn't.
 - Turtles that are all over a flat never fall off it, and turtles that are all beyond its front never stand.
-- Every collapse is at a joint that fails, and no joint above it does.
-- A drop that stands adds the next turtle at the bottom, and moves no other. Time passing changes nothing in the tower, and nor does a press while a drop is being acted out.
-- The warning for a given place is right: "off" means a miss, and a tower can bear the lettuce just when none of its drops was "shaky".
-- A round ends in a bite exactly when the tower leans far enough, and each star is given exactly when it's earned.
-- Adding a result to the records never lowers a best score.
+- Every collapse is at a joint that fails, and no joint above it does. In a miss, it's this round's whole tower that falls, off the next turtle and with no lettuce on it.
 
-That the turtles grow is checked whenever a level is made.
+**A press**
+
+- A press makes just one drop, and nothing else on the page makes any. A drop that stands adds the next turtle at the bottom, and moves no other. Time passing changes nothing in the tower, and nor does a press while a drop is being acted out.
+- The drop is within a centimeter of the walker, and is never rounded away from the plumb line. That's to a thousandth of a centimeter, for places within 10 km. Working out where the walker and the line are is only tested.
+- The drop is at the place that the bob's warning was for, and the warning is right: "off" means a miss, and a tower can bear the lettuce just when none of its drops was "shaky".
+- The gain that's noted for a drop is how much further the tower leans. It's perfect just when it's firm, and wouldn't have been a centimeter further on.
+
+**Winning**
+
+- The gap is how much further the tower has to lean, and is 0 just when the round is won.
+- No round ends while it could take another drop. One that ends has a bite exactly when the tower leans far enough. That the acting out gets to its end is only tested.
+- Each star is given exactly when it's earned, and the count is of those stars.
+- Adding a round to the records leaves the better of its stars and the old best, and changes no other lettuce's. That the page adds the right round, under the right lettuce, and keeps the answer is only tested.
+- A salad's stars go under an id that has its date in it, and that no lettuce in the garden has.
+
+**The levels**
+
+- In every lettuce's level, each turtle is larger and heavier than those before it, and its flat fits on its shell. Both are also checked at run time, whenever a level or a turtle is made.
+- Every play has one lettuce's breeds, weight and pace, and keeps them to its end. That it's the lettuce that was chosen, and that the turtles walk at that pace, is only tested.
 
 ## What's only tested
 
-- Turning the moment of a press into a whole-number place, and that the green, the stripes and the bob agree with the rules.
-- All that's drawn and said: where the turtles are, which of them fall, the dashboard, the advice and the result.
-- That each lettuce in the garden can be won with three stars at 60 frames a second, and that the rules allow three stars for each daily salad of 2027 and the next 365 days.
+No proof covers what's drawn or said.
+
+- Where the turtles are drawn, which of them sweat and which fall. That's checked at every frame, through drops at the front and the back, shaky ones and misses.
+- That the flats, the green and the stripes are drawn where the rules have them, and that the bob shows the warning.
+- The dashboard, the advice, the notes on drops, the menu and the result.
+- How far off each lettuce hangs, and how far a turtle's mouth reaches, which the proofs take as given.
+- That each lettuce in the garden, and each daily salad of 2027 and the next 365 days, can be won with three stars at 60 frames a second. For other salads, a random sample is tried against the rules alone.
+- That the salad goes by the player's own date, and that none comes twice in the ten years from 2027. By chance, a few have the same turtles as another.
 - The pointer, touch, the keys, pausing, saving and fitting a phone.
 
 A test checks that playing with the sound on causes no error, but nobody has listened to it. The game needs sight, since no sound says when to press.
@@ -61,5 +83,7 @@ It's all in site/src.
 | game, keys, sound | The page's state |
 | stage, turtle_art, lettuce_art, land, sky, cheers | The picture |
 | app, toolbar, dashboard, result, menu, help, panel | The controls |
+
+player.tests plays the page for the page tests, and aims.tests times presses for those that have no page.
 
 It uses Stet's look, icons, dialog, shortcuts, tooltips and toasts. The button that drops the tower hears Space and Enter itself and not as a shortcut, since it has to act as the key goes down.
