@@ -108,3 +108,20 @@ test "the turtle is where it was left when the player comes back to the tab" {
   wait(100ms)
   expect left_at < place_of(tab, 1).0 < left_at + 4.0
 }
+
+test "a double click on Try again starts a round, and doesn't lose it" {
+  tab = open_game()
+  tab.press("space")
+  wait(2s)
+  card_button = tab.bounding_box(css("#carry-on"))
+  for _ in 0..2 {
+    tab.point_at(css("main"), card_button.x + 20.0, card_button.y + 20.0)
+    tab.pointer_down()
+    tab.pointer_up()
+    wait(150ms)
+  }
+
+  wait(2s)
+  expect tab.texts(css(".result h2")).is_empty()
+  expect tab.count(css(".plumb")) == 1
+}
