@@ -1,0 +1,85 @@
+import test_tabs { BrowserTab, css, wait }
+import ./player { drop_when, open_game, read_result }
+
+with test_tabs
+
+type Pointer = mouse | finger
+
+// Presses whatever is at this point of the window. A step has to name the layer that's on top.
+fn press_at(tab: BrowserTab, pointer: Pointer, x: F64, y: F64) {
+  layers = [css("dialog"), css("[role=alert] button"), css("main")]
+  top = layers.first_where(layer => tab.count(layer) > 0) else panic("the page is blank")
+  corner = tab.bounding_box(top)
+  match pointer {
+    :mouse => {
+      tab.point_at(top, x - corner.x, y - corner.y)
+      tab.pointer_down()
+      tab.pointer_up()
+    }
+    :finger => {
+      tab.finger_down(top, x - corner.x, y - corner.y)
+      tab.finger_up()
+    }
+  }
+}
+
+// There's no plumb line from a drop until the next turtle sets out, or the card comes.
+fn has_just_dropped(tab: BrowserTab) -> Bool { tab.count(css(".plumb, .result")) == 0 }
+
+table Screen | buttons: Str {
+  playing    | "header button"
+  menu       | "dialog button"
+  help       | "dialog button"
+  lost       | ".result button"
+  won        | ".result button"
+  unsaved    | "[role=alert] button"
+}
+
+fn go_to(tab: BrowserTab, screen: Screen) {
+  tab.store(:local, "records", none)
+  tab.reload()
+  match screen {
+    :playing => {}
+    :menu => tab.press("l")
+    :help => tab.press("?")
+    :lost => {
+      tab.press("space")
+      expect read_result(tab)[0] == "Turtles overboard!"
+    }
+    :won => {
+      for _ in 0..5 { drop_when(tab, "firm") }
+      expect read_result(tab)[0] == "Lunch is served!"
+    }
+    :unsaved => {
+      tab.set_storage_full(true)
+      tab.press("m")
+    }
+  }
+}
+
+test "no button drops the tower, even if it's pressed twice" {
+  set_time_limit(120s)
+  (screen, pointer) = (each(Screen.all), each(Pointer.all))
+  tab = open_game()
+  go_to(tab, screen)
+  for i, button in tab.bounding_boxes(css(screen.buttons)) {
+    if i > 0 { go_to(tab, screen) }
+    for _ in 0..2 {
+      press_at(tab, pointer, button.x + button.width / 2.0, button.y + button.height / 2.0)
+      expect not has_just_dropped(tab)
+      wait(150ms)
+    }
+  }
+}
+
+test "a second press outside a dialog is for the game only once half a second has passed" {
+  set_time_limit(120s)
+  (pointer, pause) = (each(Pointer.all), each(50ms, 400ms, 600ms))
+  tab = open_game()
+  tab.press("l")
+  press_at(tab, pointer, 100.0, 400.0)
+  expect tab.count(css("dialog")) == 0 and not has_just_dropped(tab)
+  wait(pause)
+  press_at(tab, pointer, 100.0, 400.0)
+  expect has_just_dropped(tab) == (pause > 500ms)
+}
