@@ -33,6 +33,23 @@ view Page() {
   </main>
 }
 
+const double_click_time = 500ms
+
+// The first half of a double click may take a button or a dialog away, and leave the second half to
+// land on the game. Stet would drop that if it were a click, but not as a pointer goes down.
+var last_press_elsewhere: MonotonicTime? = none
+
+task watch_other_presses {
+  loop {
+    await Window.wait_for_press_outside("#drop")
+    @last_press_elsewhere = Clock.monotonic()
+  }
+}
+
+fn is_rest_of_double_click() -> Bool {
+  Clock.monotonic() - (@last_press_elsewhere else return false) < double_click_time
+}
+
 // The whole window is one button. It acts as a finger or a key goes down, since a click comes too
 // late for a game of timing. A screen reader may send only the click, so that counts if no pointer
 // went down before it.
@@ -46,7 +63,7 @@ view DropButton() {
     autofocus
     on.pointerdown={
       @is_pointer_down = event.button == 0
-      if @is_pointer_down { game.press() }
+      if @is_pointer_down and not is_rest_of_double_click() { game.press() }
     }
     on.pointercancel={@is_pointer_down = false}
     on.click={
