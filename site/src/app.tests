@@ -125,3 +125,12 @@ test "a double click on Try again starts a round, and doesn't lose it" {
   expect tab.texts(css(".result h2")).is_empty()
   expect tab.count(css(".plumb")) == 1
 }
+
+test "a bare click drops the tower after a press that slid off onto the toolbar" {
+  tab = open_game()
+  wait_for(tab, "firm")
+  tab.drag("Drop the tower", "Sound")
+  wait_for(tab, "firm")
+  tab.fire_event("Drop the tower", "click")
+  expect tab.is_visible("4 turtles left")
+}
