@@ -1,5 +1,5 @@
 import test_tabs { BrowserTab, css, wait }
-import ./player { drop_when, open_game, read_result }
+import ./player { drop_when, open_game, read_result, wait_for }
 
 with test_tabs
 
@@ -82,4 +82,38 @@ test "a second press outside a dialog is for the game only once half a second ha
   wait(pause)
   press_at(tab, pointer, 100.0, 400.0)
   expect has_just_dropped(tab) == (pause > 500ms)
+}
+
+type Gesture = click | tap | bare_click | slide_off | two_fingers | interrupted_touch
+
+fn make(tab: BrowserTab, gesture: Gesture) {
+  drop = "Drop the tower"
+  match gesture {
+    :click => tab.click(drop)
+    :tap => tab.tap(drop)
+    :bare_click => tab.fire_event(drop, "click")
+    :slide_off => tab.drag(drop, "Sound")
+    :two_fingers => {
+      for finger in 1..=2 {
+        tab.finger_down(drop, 200.0 * F64(finger), 300.0, finger: finger)
+      }
+
+      for finger in 1..=2 { tab.finger_up(finger: finger) }
+    }
+    :interrupted_touch => {
+      tab.finger_down(drop, 200.0, 300.0)
+      tab.cancel_touch()
+    }
+  }
+}
+
+test "each gesture makes one drop, however the one before it ended" {
+  set_time_limit(120s)
+  (first, second) = (each(Gesture.all), each(Gesture.click, :tap, :bare_click))
+  tab = open_game()
+  for (gesture, left) in [(first, 5), (second, 4)] {
+    wait_for(tab, "firm")
+    make(tab, gesture)
+    expect tab.texts(css(".left")) == ["{left} turtles left"]
+  }
 }
