@@ -50,26 +50,27 @@ fn is_rest_of_double_click() -> Bool {
   Clock.monotonic() - (@last_press_elsewhere else return false) < double_click_time
 }
 
+// A pointer's click comes within this many milliseconds of its release, even on a slow phone.
+const longest_click_delay = 500.0
+
 // The whole window is one button. It acts as a finger or a key goes down, since a click comes too
-// late for a game of timing. A screen reader may send only the click, so that counts if no pointer
-// went down before it.
+// late for a game of timing. A screen reader may send only the click, so that counts unless a
+// pointer has just come up.
 view DropButton() {
-  var is_pointer_down = false
+  var released_at: F64? = none
+
+  fn is_from_pointer(click: PointerEvent) -> Bool {
+    click.time_stamp - (@released_at else return false) < longest_click_delay
+  }
 
   <button
     id="drop"
     class="plain"
     aria-label="Drop the tower"
     autofocus
-    on.pointerdown={
-      @is_pointer_down = event.button == 0
-      if @is_pointer_down and not is_rest_of_double_click() { game.press() }
-    }
-    on.pointercancel={@is_pointer_down = false}
-    on.click={
-      if not @is_pointer_down { game.press() }
-      @is_pointer_down = false
-    }
+    on.pointerdown={if event.button == 0 and not is_rest_of_double_click() { game.press() }}
+    on.pointerup={if event.button == 0 { @released_at = event.time_stamp }}
+    on.click={if not is_from_pointer(event) { game.press() }}
     on.keydown={
       if event.key is " " | "Enter" {
         event.prevent_default()
