@@ -59,3 +59,12 @@ test "timid drops use up the turtles" {
   expect tab.count(css(".prize")) == 1 and tab.count(css(".mouthful")) == 0
   expect gap == "{(38.0 - place_of(tab, 0).0).ceil()} cm"
 }
+
+test "a win's verdict is in sight on a small phone that's turned on its side" {
+  set_time_limit(120s)
+  tab = open_game()
+  tab.resize(568, 260)
+  for _ in 0..5 { drop_when(tab, "firm") }
+  expect read_result(tab)[0] == "Lunch is served!"
+  expect tab.bounding_box(css("#verdict")).y >= 0.0
+}
