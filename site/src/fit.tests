@@ -1,0 +1,45 @@
+import test_tabs { BrowserTab, css, wait }
+import ./player { choose, drop_when, open_game, read_result }
+
+with test_tabs
+
+// Phones both ways up, windows that are zoomed in, and each side of every limit in the styles.
+const windows = [
+  (320, 568), (320, 440), (320, 320), (568, 260), (640, 280), (667, 375), (844, 340), (427, 267),
+  (320, 200), (600, 341), (600, 481), (562, 560), (562, 561), (800, 800), (1280, 800),
+]
+
+// In each window, both the start and the end of what a panel holds can be scrolled into sight.
+fn expect_all_in_reach(tab: BrowserTab, panel: Str, parts: Str) {
+  for (width, height) in windows {
+    tab.resize(width, height)
+    expect not tab.overflows_horizontally(css(panel))
+
+    tab.scroll_by(css(panel), 0.0, -2000.0)
+    wait(100ms)
+    first = tab.bounding_boxes(css("{panel} {parts}"))[0]
+    tab.scroll_by(css(panel), 0.0, 2000.0)
+    wait(100ms)
+    last = tab.bounding_boxes(css("{panel} {parts}")).reversed()[0]
+    for y in [first.y, last.y + last.height] { expect 0.0 <= y <= F64(height) }
+    for part in [first, last] { expect 0.0 <= part.x and part.x + part.width <= F64(width) }
+  }
+}
+
+test "all of the tallest card and of the shortest can be read in any window" {
+  set_time_limit(120s)
+  (footing, drops, title) =
+    each(("shaky", 5, "One bite too many"), ("off", 1, "Turtles overboard!"))
+  tab = open_game()
+  choose(tab, "Butterhead")
+  for _ in 0..drops { drop_when(tab, footing) }
+  expect read_result(tab)[0] == title
+  expect_all_in_reach(tab, ".result", ":is(h2, button)")
+}
+
+test "all of each dialog can be read in any window" {
+  set_time_limit(120s)
+  tab = open_game()
+  tab.press(each("l", "?"))
+  expect_all_in_reach(tab, "dialog", ":is(h2, p, button, kbd)")
+}
