@@ -7,6 +7,8 @@
   display: grid;
   gap: 0.8rem;
   width: min(21rem, 42vw);
+  max-height: 70%;
+  overflow-y: auto;
   padding: clamp(0.9rem, 3vh, 1.5rem);
   border: 1px solid #ffffff2b;
   border-radius: 22px;
@@ -28,13 +30,18 @@ li { display: grid; justify-items: center; align-content: start; gap: 0.3rem; co
 .won .star { color: var(--shaky); fill: currentColor }
 
 @media (orientation: portrait) {
-  .result { inset: auto 0.75rem 0.75rem; translate: none; gap: 0.6rem; width: auto; max-width: 26rem; margin-inline: auto; padding: 1rem }
+  .result { inset: auto 0.75rem 0.75rem; translate: none; gap: 0.6rem; width: auto; max-width: 26rem; max-height: calc(100% - 1.5rem); margin-inline: auto; padding: 1rem }
   .star { width: 1.7rem; height: 1.7rem }
 }
 
 @media (orientation: landscape) and (max-height: 560px) {
-  .result { top: auto; bottom: 0.6rem; left: 0.6rem; z-index: 2; translate: none; gap: 0.4rem; font-size: 0.85rem }
+  .result { top: auto; bottom: 0.6rem; left: 0.6rem; z-index: 2; translate: none; gap: 0.4rem; max-height: calc(100% - 1.2rem); font-size: 0.85rem }
   .star { width: 1.4rem; height: 1.4rem }
+}
+
+/* With so little height, it's better to cover some of the tower than to have to scroll. */
+@media (orientation: landscape) and (max-height: 340px) {
+  .result { width: min(21rem, 100% - 1.2rem) }
 }
 
 @media (prefers-reduced-motion: no-preference) {
