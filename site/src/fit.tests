@@ -18,6 +18,9 @@ fn expect_all_in_reach(tab: BrowserTab, panel: Str, parts: Str) {
     tab.scroll_by(css(panel), 0.0, -2000.0)
     wait(100ms)
     first = tab.bounding_boxes(css("{panel} {parts}"))[0]
+
+    // This step fails if a button is drawn over the title.
+    tab.point_at(css("{panel} h2"), 0.25 * first.width, 0.5 * first.height)
     tab.scroll_by(css(panel), 0.0, 2000.0)
     wait(100ms)
     last = tab.bounding_boxes(css("{panel} {parts}")).reversed()[0]
