@@ -3,6 +3,7 @@
   position: absolute;
   top: 50%;
   left: max(1rem, 50% - 36rem);
+  z-index: 2;
   translate: 0 -68%;
   display: grid;
   gap: 0.8rem;
@@ -35,7 +36,7 @@ li { display: grid; justify-items: center; align-content: start; gap: 0.3rem; co
 }
 
 @media (orientation: landscape) and (max-height: 560px) {
-  .result { top: auto; bottom: 0.6rem; left: 0.6rem; z-index: 2; translate: none; gap: 0.4rem; max-height: calc(100% - 1.2rem); font-size: 0.85rem }
+  .result { top: auto; bottom: 0.6rem; left: 0.6rem; translate: none; gap: 0.4rem; max-height: calc(100% - 1.2rem); font-size: 0.85rem }
   .star { width: 1.4rem; height: 1.4rem }
 }
 
