@@ -11,6 +11,12 @@ Tap, click or press Space when the plumb line is over the flat of the shell. The
 
 It's written in Stet, whose pages are experimental. It has only been tried in Chromium.
 
+## Open questions
+
+- **Should starting again after midnight switch to the new day's salad?** Today it replays the old one, whose note still says "today". Its stars go to the old date, which the menu no longer shows.
+- **Should a second Space, right after "Try again", be ignored?** Today every key press counts, so it drops the tower and loses the new round.
+- **Should the player be told when their saved stars can't be read?** Today one bad entry silently gives a new game. At the next win the old text is kept, under "records.unread".
+
 ## The rules
 
 - A stack stands only if all the weight above each shell balances over its flat part. The very ends count.
@@ -25,6 +31,7 @@ SPEC.md leaves these open, so they were decided here:
 - **The tower leans by moving as one piece.** After each drop, the bottom turtle carries it until its balance point is back under the crane. The ground isn't a joint, and never fails.
 - **A turtle's place is rounded toward the plumb line,** so a flat that's drawn under the line is never a miss.
 - **A salad's stars belong to its date,** by the player's own calendar, even if the round runs past midnight.
+- **A double click on a button never drops the tower.** For half a second after a click or a tap anywhere else, one on the game does nothing.
 - **There's no clock.** A turtle paces to and fro until you press.
 
 ## What's proved
@@ -34,13 +41,14 @@ These hold for any turtles and any drops, short of numbers so large that they ov
 **The tower**
 
 - A tower in play balances over every shell, and a drop is a miss exactly when it wouldn't.
-- Turtles that are all over a flat never fall off it, and turtles that are all beyond its front never stand.
+- Without the lettuce's weight, turtles whose middles are all over a flat never fall off it, and those whose middles are all beyond its front never stand.
 - Every collapse is at a joint that fails, and no joint above it does. In a miss, it's this round's whole tower that falls, off the next turtle and with no lettuce on it.
 
 **A press**
 
-- A press makes just one drop, and nothing else on the page makes any. A drop that stands adds the next turtle at the bottom, and moves no other. Time passing changes nothing in the tower, and nor does a press while a drop is being acted out.
-- The drop is within a centimeter of the walker, and is never rounded away from the plumb line. That's to a thousandth of a centimeter, for places within 10 km. Working out where the walker and the line are is only tested.
+- A press makes just one drop, and nothing else makes any. Which clicks, taps and keys count as a press is only tested.
+- A drop that stands adds the next turtle at the bottom, and moves no other. Time passing changes nothing in the tower, and nor does a press while a drop is being acted out.
+- The drop is within a centimeter of the walker, and is rounded in the direction of the plumb line, which may take it just past the line. That's to a thousandth of a centimeter, for places within 10 km. Working out where the walker and the line are is only tested.
 - The drop is at the place that the bob's warning was for, and the warning is right: "off" means a miss, and a tower can bear the lettuce just when none of its drops was "shaky".
 - The gain that's noted for a drop is how much further the tower leans. It's perfect just when it's firm, and wouldn't have been a centimeter further on.
 
@@ -67,7 +75,8 @@ No proof covers what's drawn or said.
 - How far off each lettuce hangs, and how far a turtle's mouth reaches, which the proofs take as given.
 - That each lettuce in the garden, and each daily salad of 2027 and the next 365 days, can be won with three stars at 60 frames a second. For other salads, a random sample is tried against the rules alone.
 - That the salad goes by the player's own date, and that none comes twice in the ten years from 2027. By chance, a few have the same turtles as another.
-- The pointer, touch, the keys, pausing, saving and fitting a phone.
+- The pointer, touch, the keys, pausing and saving.
+- That the picture fits a phone, and that the cards and dialogs can be read in windows down to 320 by 200.
 
 A test checks that playing with the sound on causes no error, but nobody has listened to it. The game needs sight, since no sound says when to press.
 
