@@ -1,5 +1,6 @@
 import test_tabs { BrowserTab, css, role, wait }
 import ./player { drop_when, open_game, read_result, wait_for }
+import ./screens { Screen, go_to, has_just_dropped }
 
 with test_tabs
 
@@ -102,4 +103,91 @@ test "a second Space on Next, or a second Enter in the menu, doesn't lose the ne
   tab.press("l")
   press_twice(tab, "enter")
   expect round_shown(tab) == ["Butterhead", "7 turtles left", "47 cm to go"]
+}
+
+// Tabs from button to button, passing `skipped` of this screen's own.
+fn tab_to_button(tab: BrowserTab, screen: Screen, skipped: Int) {
+  var passed = 0
+  for _ in 0..30 {
+    if tab.count(css("{screen.buttons}:focus")) == 1 {
+      if passed == skipped { return }
+      passed += 1
+    }
+
+    tab.press("tab")
+  }
+
+  panic("Tab doesn't reach every button")
+}
+
+test "no button drops the tower, even if keys press it again and again" {
+  set_time_limit(120s)
+  (screen, first) = (each(Screen.all), each("space", "enter"))
+  tab = open_game()
+  go_to(tab, screen)
+  buttons = tab.count(css(screen.buttons))
+  expect buttons > 0
+  for i in 0..buttons {
+    if i > 0 { go_to(tab, screen) }
+    tab_to_button(tab, screen, i)
+    for key in [first, "space", "enter"] {
+      tab.press(key)
+      expect not has_just_dropped(tab)
+      wait(150ms)
+    }
+  }
+}
+
+test "the keys are the game's again half a second after one has pressed a button" {
+  (first, second) = (each("space", "enter"), each("space", "enter"))
+  (held, pause) = (each(0ms, 700ms), each(0ms, 450ms, 550ms))
+  tab = open_game()
+  tab.focus("Start again")
+  tab.key_down(first)
+  wait(held)
+  tab.key_up(first)
+  wait(pause)
+  tab.key_down(second)
+
+  // Enter presses a button as it goes down, and Space as it comes up.
+  since_press = if first == "enter" { held + pause } else { pause }
+  expect has_just_dropped(tab) == (since_press > 500ms)
+
+  // One that was ignored isn't made up for as it comes up, or afterward.
+  tab.key_up(second)
+  wait(600ms)
+  expect has_just_dropped(tab) == (since_press > 500ms)
+}
+
+test "a Space that reaches the game with nothing focused waits out the half second too" {
+  pause = each(150ms, 550ms)
+  tab = open_game()
+  go_to(tab, :unsaved)
+  tab.press_in("Dismiss", "enter")
+  expect not tab.is_focused("Drop the tower")
+  wait(pause)
+  tab.press("space")
+  expect has_just_dropped(tab) == (pause > 500ms)
+}
+
+test "a key drops the tower at once after R, Escape or a pointer's press on a button" {
+  set_time_limit(120s)
+  (before, key) = (each("r", "escape", "click", "tap"), each("space", "enter"))
+  tab = open_game()
+  if before == "escape" { tab.press("l") }
+  match before {
+    "click" => tab.click("Start again")
+    "tap" => tab.tap("Start again")
+    else => tab.press(before)
+  }
+
+  tab.key_down(key)
+  expect has_just_dropped(tab)
+}
+
+test "a click drops the tower at once after a key has pressed a button" {
+  tab = open_game()
+  tab.press_in("Start again", "enter")
+  tab.click("Drop the tower")
+  expect has_just_dropped(tab)
 }

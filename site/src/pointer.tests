@@ -1,5 +1,6 @@
 import test_tabs { BrowserTab, css, wait }
-import ./player { drop_when, open_game, read_result, wait_for }
+import ./player { open_game, wait_for }
+import ./screens { Screen, go_to, has_just_dropped }
 
 with test_tabs
 
@@ -19,40 +20,6 @@ fn press_at(tab: BrowserTab, pointer: Pointer, x: F64, y: F64) {
     :finger => {
       tab.finger_down(top, x - corner.x, y - corner.y)
       tab.finger_up()
-    }
-  }
-}
-
-// There's no plumb line from a drop until the next turtle sets out, or the card comes.
-fn has_just_dropped(tab: BrowserTab) -> Bool { tab.count(css(".plumb, .result")) == 0 }
-
-table Screen | buttons: Str {
-  playing    | "header button"
-  menu       | "dialog button"
-  help       | "dialog button"
-  lost       | ".result button"
-  won        | ".result button"
-  unsaved    | "[role=alert] button"
-}
-
-fn go_to(tab: BrowserTab, screen: Screen) {
-  tab.store(:local, "records", none)
-  tab.reload()
-  match screen {
-    :playing => {}
-    :menu => tab.press("l")
-    :help => tab.press("?")
-    :lost => {
-      tab.press("space")
-      expect read_result(tab)[0] == "Turtles overboard!"
-    }
-    :won => {
-      for _ in 0..5 { drop_when(tab, "firm") }
-      expect read_result(tab)[0] == "Lunch is served!"
-    }
-    :unsaved => {
-      tab.set_storage_full(true)
-      tab.press("m")
     }
   }
 }
