@@ -14,7 +14,6 @@ It's written in Stet, whose pages are experimental. It has only been tried in Ch
 ## Open questions
 
 - **Should starting again after midnight switch to the new day's salad?** Today it replays the old one, whose note still says "today". Its stars go to the old date, which the menu no longer shows.
-- **Should a second Space, right after "Try again", be ignored?** Today every key press counts, so it drops the tower and loses the new round.
 - **Should the player be told when their saved stars can't be read?** Today one bad entry silently gives a new game. At the next win the old text is kept, under "records.unread".
 
 ## The rules
@@ -31,7 +30,7 @@ SPEC.md leaves these open, so they were decided here:
 - **The tower leans by moving as one piece.** After each drop, the bottom turtle carries it until its balance point is back under the crane. The ground isn't a joint, and never fails.
 - **A turtle's place is rounded toward the plumb line,** so a flat that's drawn under the line is never a miss.
 - **A salad's stars belong to its date,** by the player's own calendar, even if the round runs past midnight.
-- **A double click on a button never drops the tower.** For half a second after a click or a tap anywhere else, one on the game does nothing.
+- **Pressing a button twice never drops the tower.** For half a second after a click or a tap anywhere else, one on the game does nothing. For half a second after Space or Enter presses any other button, neither key drops the tower. A press that's ignored doesn't lengthen that time, and isn't made up later. A click from a screen reader or voice control may look like a key's, and then holds the keys off too.
 - **There's no clock.** A turtle paces to and fro until you press.
 
 ## What's proved
@@ -89,10 +88,10 @@ It's all in site/src.
 | turtle, balance, tower, level, round, records | The rules, and their claims |
 | garden | The lettuces, and how their levels are worked out |
 | stroll, play, pose, scene, tumble, words | A round in time, where everything is drawn, and what's said. None has vars or views |
-| game, keys, sound | The page's state |
+| game, keys, double_press, sound | The page's state |
 | stage, turtle_art, lettuce_art, land, sky, cheers | The picture |
 | app, toolbar, dashboard, result, menu, help, panel | The controls |
 
-player.tests plays the page for the page tests, and aims.tests times presses for those that have no page.
+player.tests plays the page for the page tests, screens.tests takes them to each screen, and aims.tests times presses for those that have no page.
 
 It uses Stet's look, icons, dialog, shortcuts, tooltips and toasts. The button that drops the tower hears Space and Enter itself and not as a shortcut, since it has to act as the key goes down.

@@ -2,6 +2,7 @@
 import widgets/toasts
 import widgets/tooltips
 import ./dashboard { Dashboard }
+import ./double_press
 import ./game
 import ./help { Help }
 import ./keys
@@ -33,23 +34,6 @@ view Page() {
   </main>
 }
 
-const double_click_time = 500ms
-
-// The first half of a double click may take a button or a dialog away, and leave the second half to
-// land on the game. Stet would drop that if it were a click, but not as a pointer goes down.
-var last_press_elsewhere: MonotonicTime? = none
-
-task watch_other_presses {
-  loop {
-    await Window.wait_for_press_outside("#drop")
-    @last_press_elsewhere = Clock.monotonic()
-  }
-}
-
-fn is_rest_of_double_click() -> Bool {
-  Clock.monotonic() - (@last_press_elsewhere else return false) < double_click_time
-}
-
 // A pointer's click comes within this many milliseconds of its release, even on a slow phone.
 const longest_click_delay = 500.0
 
@@ -68,13 +52,13 @@ view DropButton() {
     class="plain"
     aria-label="Drop the tower"
     autofocus
-    on.pointerdown={if event.button == 0 and not is_rest_of_double_click() { game.press() }}
+    on.pointerdown={if event.button == 0 and not double_press.is_pointer_too_soon() { game.press() }}
     on.pointerup={if event.button == 0 { @released_at = event.time_stamp }}
     on.click={if not is_from_pointer(event) { game.press() }}
     on.keydown={
       if event.key is " " | "Enter" {
         event.prevent_default()
-        if not event.repeat { game.press() }
+        if not event.repeat { keys.drop() }
       }
     }
   ></button>

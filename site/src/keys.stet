@@ -1,5 +1,6 @@
 // The keys that work wherever the focus is.
 import widgets/shortcuts { Command, Listener }
+import ./double_press
 import ./game
 import ./sound
 
@@ -26,7 +27,7 @@ pub fn hear(event: KeyEvent) {
   if event.key == " " and not event.target_is_self { return }
   match @listener.press(event, commands) else return {
     :drop => {
-      game.press()
+      drop()
       game.take_focus()
     }
     :restart => game.restart()
@@ -34,4 +35,9 @@ pub fn hear(event: KeyEvent) {
     :mute => sound.toggle()
     :help => game.open_dialog(:help)
   }
+}
+
+// Every key that drops the tower does so through here.
+pub fn drop() {
+  if not double_press.is_key_too_soon() { game.press() }
 }
