@@ -1,6 +1,6 @@
 import test_tabs { BrowserTab, css, open_blank_tab, wait }
 import time { Date }
-import ./player { choose, drop_when, open_game, place_by_selector, place_of, read_result, wait_for }
+import ./player { choose, drop_when, open_game, place_by_selector, place_of, read_result, stars_shown, wait_for }
 
 with test_tabs
 
@@ -9,18 +9,6 @@ fn open_with(saved: Str) -> BrowserTab {
   tab.store(:local, "records", saved)
   tab.reload()
   tab
-}
-
-fn stars_shown(tab: BrowserTab) -> List<Int> {
-  tab.click(css(".chooser"))
-  shown = List.filled_by(7, i => tab.count(css(".dish:nth-child({i + 1}) .won")))
-  for i, stars in shown {
-    expect tab.attribute(css(".dish:nth-child({i + 1}) .stars"), "aria-label")
-      == "{stars} of 3 stars"
-  }
-
-  tab.click("Close")
-  shown
 }
 
 test "choosing a lettuce starts its round, and hands the keys to the game" {

@@ -46,3 +46,16 @@ pub fn choose(tab: BrowserTab, name: Str) {
   tab.click(css(".chooser"))
   tab.click(css(".dish strong", text: name))
 }
+
+// The stars that the menu shows for each lettuce, with the salad's last.
+pub fn stars_shown(tab: BrowserTab) -> List<Int> {
+  tab.click(css(".chooser"))
+  shown = List.filled_by(7, i => tab.count(css(".dish:nth-child({i + 1}) .won")))
+  for i, stars in shown {
+    expect tab.attribute(css(".dish:nth-child({i + 1}) .stars"), "aria-label")
+      == "{stars} of 3 stars"
+  }
+
+  tab.click("Close")
+  shown
+}
