@@ -42,6 +42,11 @@ pub fn press() {
 }
 
 pub fn start(chosen: Lettuce) {
+  // A salad is only served if the calendar has just been asked, and gave its date.
+  claim before play_for(served) {
+    if served.date is some(date) { last locale.local_date returned some(date) }
+  }
+
   @lettuce = chosen
   @current = play_for(chosen)
   close_dialog()

@@ -34,8 +34,9 @@ pub fn read_result(tab: BrowserTab) -> List<Text> {
 
 // Opens the page with fewer frames, which are enough to catch the tip of a slow turtle's flat. The
 // sound is off, since only Chromium can play it.
-pub fn open_game() -> BrowserTab {
+pub fn open_game(zone: Str = "UTC") -> BrowserTab {
   tab = open_blank_tab()
+  tab.set_time_zone(zone)
   tab.store(:local, "muted", "true")
   tab.set_frame_rate(30)
   tab.visit("/")

@@ -1,5 +1,7 @@
 import test_tabs { BrowserTab, css, wait }
+import time { Date }
 import ./player { choose, drop_when, open_game, read_result, stars_shown }
+import ./garden
 
 with test_tabs
 
@@ -57,5 +59,67 @@ test "a salad that's won after midnight keeps its date, and Play again brings th
 
   wait(3s)
   tab.click("Play again")
+  expect gap_and_notices(tab) == ["70 cm to go", notice]
+}
+
+type Way = key | start_again | try_again | play_again | open_menu | new_menu
+
+// Starts a round in this way, having got ready for it and then been away for a time.
+fn start_after(tab: BrowserTab, way: Way, away: Duration) {
+  match way {
+    :try_again => {
+      tab.press("space")
+      expect read_result(tab)[0] == "Turtles overboard!"
+    }
+    :play_again => win(tab)
+    :open_menu => tab.press("l")
+    :key | :start_again | :new_menu => {}
+  }
+
+  leave_for(tab, away)
+  match way {
+    :key => tab.press("r")
+    :start_again => tab.click("Start again")
+    :try_again => tab.click("Try again")
+    :play_again => tab.click("Play again")
+    :open_menu => tab.click(css(".dish strong", text: "Daily salad"))
+    :new_menu => choose(tab, "Daily salad")
+  }
+}
+
+test "however a salad's round starts, it has the salad of the player's date at that moment" {
+  set_time_limit(120s)
+  way = each(Way.all)
+
+  // A test begins at 09:00 UTC on 1 March, which is 23:00 the day before in Honolulu.
+  (zone, away, date, is_new_day) = each(
+    ("Pacific/Honolulu", 58m, "2027-02-28", false),
+    ("Pacific/Honolulu", 1h, "2027-03-01", true),
+    ("America/New_York", 16h, "2027-03-01", false),
+    ("Asia/Tokyo", 31h, "2027-03-03", true),
+  )
+  tab = open_game(zone: zone)
+  choose(tab, "Daily salad")
+  start_after(tab, way, away)
+
+  level = garden.daily(Date.parse(date) else panic("that isn't a date")).level()
+  expect tab.texts(css(".weight")).reversed()
+    == level.turtles.map(turtle => turtle.weight.with_commas())
+  expect tab.texts(css(".gap")) == ["{level.distance} cm to go"]
+  expect tab.is_visible(notice) == (is_new_day and way is not :open_menu | :new_menu)
+}
+
+test "a lettuce in the garden is the same the next day, and brings no notice" {
+  set_time_limit(120s)
+  tab = open_game()
+  start_after(tab, each(Way.key, :start_again, :try_again, :play_again), 24h)
+  expect tab.texts(css(".chooser, .gap, .toast")) == ["Little Gem", "38 cm to go"]
+}
+
+test "the notice comes once, however often the player starts again" {
+  tab = open_game()
+  choose(tab, "Daily salad")
+  start_after(tab, :key, 24h)
+  tab.press("r")
   expect gap_and_notices(tab) == ["70 cm to go", notice]
 }
