@@ -13,7 +13,6 @@ It's written in Stet, whose pages are experimental. It has only been tried in Ch
 
 ## Open questions
 
-- **Should starting again after midnight switch to the new day's salad?** Today it replays the old one, whose note still says "today". Its stars go to the old date, which the menu no longer shows.
 - **Should the player be told when their saved stars can't be read?** Today one bad entry silently gives a new game. At the next win the old text is kept, under "records.unread".
 
 ## The rules
@@ -29,7 +28,8 @@ SPEC.md leaves these open, so they were decided here:
 - **There are three stars:** for reaching the lettuce, for staying up with it, and for having a turtle to spare. Any one is a win. A round is lost by a miss, or by running out of turtles.
 - **The tower leans by moving as one piece.** After each drop, the bottom turtle carries it until its balance point is back under the crane. The ground isn't a joint, and never fails.
 - **A turtle's place is rounded toward the plumb line,** so a flat that's drawn under the line is never a miss.
-- **A salad's stars belong to its date,** by the player's own calendar, even if the round runs past midnight.
+- **A salad is that of the date on which its round starts,** by the player's own calendar, however the round is started. When starting again brings a different one, a brief notice says "A new day, a new salad." A menu that's left open past midnight still shows the old salad's figures, but serves the new one, with no notice.
+- **A salad's stars go to the date on which its round started.** A round that's under way at midnight goes on as it is, and its copied result keeps that date too.
 - **Pressing a button twice never drops the tower.** For half a second after a click or a tap anywhere else, one on the game does nothing. For half a second after Space or Enter presses any other button, neither key drops the tower. A press that's ignored doesn't lengthen that time, and isn't made up later. A click from a screen reader or voice control may look like a key's, and then holds the keys off too.
 - **There's no clock.** A turtle paces to and fro until you press.
 
@@ -63,6 +63,7 @@ These hold for any turtles and any drops, short of numbers so large that they ov
 
 - In every lettuce's level, each turtle is larger and heavier than those before it, and its flat fits on its shell. Both are also checked at run time, whenever a level or a turtle is made.
 - Every play has one lettuce's breeds, weight and pace, and keeps them to its end. That it's the lettuce that was chosen, and that the turtles walk at that pace, is only tested.
+- Choosing a salad or starting one again never serves any but that of the date which the calendar has just given. That this is the player's date at that moment, and the salad that the page opens with, are only tested.
 
 ## What's only tested
 
@@ -70,7 +71,7 @@ No proof covers what's drawn or said.
 
 - Where the turtles are drawn, which of them sweat and which fall. That's checked at every frame, through drops at the front and the back, shaky ones and misses.
 - That the flats, the green and the stripes are drawn where the rules have them, and that the bob shows the warning.
-- The dashboard, the advice, the notes on drops, the menu and the result.
+- The dashboard, the advice, the notes on drops, the menu, the result and the notice of a new salad.
 - How far off each lettuce hangs, and how far a turtle's mouth reaches, which the proofs take as given.
 - That each lettuce in the garden, and each daily salad of 2027 and the next 365 days, can be won with three stars at 60 frames a second. For other salads, a random sample is tried against the rules alone.
 - That the salad goes by the player's own date, and that none comes twice in the ten years from 2027. By chance, a few have the same turtles as another.

@@ -2,6 +2,7 @@
 // next.
 import locale
 import storage
+import widgets/toasts
 import ./garden { Lettuce }
 import ./play { play_for }
 import ./records { Records }
@@ -41,18 +42,23 @@ pub fn press() {
   }
 }
 
+// Any salad stands for today's, since it may have been chosen or drawn before midnight.
 pub fn start(chosen: Lettuce) {
   // A salad is only served if the calendar has just been asked, and gave its date.
   claim before play_for(served) {
     if served.date is some(date) { last locale.local_date returned some(date) }
   }
 
-  @lettuce = chosen
-  @current = play_for(chosen)
+  @lettuce = if chosen.date is none { chosen } else { todays_salad() }
+  @current = play_for(@lettuce)
   close_dialog()
 }
 
-pub fn restart() { start(@lettuce) }
+pub fn restart() {
+  earlier = copy @lettuce
+  start(earlier)
+  if @lettuce.date != earlier.date { toasts.show("A new day, a new salad.", duration: 3s) }
+}
 
 pub fn open_dialog(chosen: Dialog) { @dialog = chosen }
 

@@ -14,7 +14,7 @@ fn leave_for(tab: BrowserTab, time: Duration) {
   tab.show()
 }
 
-fn gap_and_notices(tab: BrowserTab) -> List<Text> { tab.texts(css(".gap, .toast")) }
+fn gap_and_notices(tab: BrowserTab) -> List<Text> { tab.texts(css(".gap, .toast > :not(button)")) }
 
 fn win(tab: BrowserTab) {
   while tab.texts(css(".gap")) != ["Reached!"] { drop_when(tab, "firm") }
