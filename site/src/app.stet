@@ -11,8 +11,11 @@ import ./play { Play, play_for }
 import ./result { Result }
 import ./round { Round }
 import ./sky { Starfield }
+import ./speaker { BrowserSpeaker, Speaker }
 import ./stage { Stage }
 import ./toolbar { Toolbar }
+
+with Speaker = BrowserSpeaker {}
 
 // Every play has its lettuce's level and pace, and every drop is made by a press.
 claim never uses Play.new except [play_for]

@@ -1,7 +1,7 @@
 // The game's few sounds, which are made as they're needed.
-import browser
 import storage
 import ./play { Play }
+import ./speaker { Speaker, Tone }
 
 // The steps of a pentatonic scale, in semitones.
 const scale = [0, 2, 4, 7, 9]
@@ -9,13 +9,10 @@ const scale = [0, 2, 4, 7, 9]
 live muted = storage.slot("muted", false)
 pub live is_on = not @muted.value
 
-// A browser allows sound only after a press, so this is made at the first one.
-var audio: AudioContext? = none
-
 pub fn toggle() { @muted.set(@is_on) }
 
 pub fn wake() {
-  if @audio is none and @is_on and window.supports("AudioContext") { @audio = AudioContext() }
+  if @is_on { Speaker.open() }
 }
 
 // Plays whatever goes with the phase that has just begun.
@@ -44,16 +41,5 @@ fn chime(step: Int, delay: F64 = 0.0) {
 
 fn slide(from: F64, to: F64, seconds: F64, delay: F64 = 0.0) {
   if not @is_on { return }
-  context = @audio else return
-  start = context.current_time + delay
-  tone = OscillatorNode(context, type: :triangle)
-  tone.frequency.set_value_at_time(from, start)
-  tone.frequency.exponential_ramp_to_value_at_time(to, start + seconds)
-  volume = GainNode(context)
-  volume.gain.set_value_at_time(0.18, start)
-  volume.gain.exponential_ramp_to_value_at_time(0.002, start + seconds)
-  tone.connect(volume)
-  volume.connect(context.destination)
-  tone.start(start)
-  tone.stop(start + seconds)
+  Speaker.play(Tone { from, to, seconds, delay })
 }

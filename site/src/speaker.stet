@@ -1,0 +1,37 @@
+// The browser's audio, behind a port so that a test can listen in.
+import browser
+
+// A note that slides from one pitch to another, and fades. It begins `delay` seconds from now.
+pub data Tone { from: F64, to: F64, seconds: F64, delay: F64 }
+
+pub port Speaker {
+  // A browser allows sound only after a press, and nothing is played until this has been called.
+  open()
+  play(tone: Tone)
+}
+
+var audio: AudioContext? = none
+
+pub data BrowserSpeaker {}
+
+pub BrowserSpeaker is Speaker {
+  fn open(self) {
+    if speaker.audio is none and window.supports("AudioContext") { speaker.audio = AudioContext() }
+  }
+
+  fn play(self, tone: Tone) {
+    context = speaker.audio else return
+    start = context.current_time + tone.delay
+    end = start + tone.seconds
+    wave = OscillatorNode(context, type: :triangle)
+    wave.frequency.set_value_at_time(tone.from, start)
+    wave.frequency.exponential_ramp_to_value_at_time(tone.to, end)
+    volume = GainNode(context)
+    volume.gain.set_value_at_time(0.18, start)
+    volume.gain.exponential_ramp_to_value_at_time(0.002, end)
+    wave.connect(volume)
+    volume.connect(context.destination)
+    wave.start(start)
+    wave.stop(end)
+  }
+}
