@@ -1,11 +1,20 @@
 import test_tabs { BrowserTab, open_tab, wait }
-import ./player { drop_when, read_result }
+import ./player { drop_when, read_result, wait_for }
 import ./speaker { Speaker, Tone }
 
-shared type FakeSpeaker { is_open: Bool = false, heard: List<Tone> = [] }
+// Like a phone's, this audio starts suspended, and never resumes unless it's asked to.
+shared type FakeSpeaker { is_open: Bool = false, is_suspended: Bool = true, heard: List<Tone> = [] }
 
 FakeSpeaker is Speaker {
   fn open(edit self) { @is_open = true }
+
+  fn is_running(self) -> Bool { @is_open and not @is_suspended }
+
+  fn resume(edit self) -> Speaker.resume {
+    if not @is_open { return :refused }
+    @is_suspended = false
+    :resumed
+  }
 
   fn play(edit self, tone: Tone) {
     if @is_open { @heard.push(tone) }
@@ -45,4 +54,15 @@ test "no sound starts after M" {
   drop_when(tab, "off")
   expect read_result(tab)[0] == "Turtles overboard!"
   expect Speaker.play.calls.size == played
+}
+
+test "on a first visit by finger, lifting the finger asks for the audio to resume" {
+  tab = first_visit()
+  wait_for(tab, "firm")
+  tab.finger_down("Drop the tower", 200.0, 300.0)
+
+  // A phone allows no sound until the finger lifts, whatever was asked as it went down.
+  Speaker.is_suspended = true
+  tab.finger_up()
+  expect not Speaker.is_suspended
 }

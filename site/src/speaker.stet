@@ -7,6 +7,9 @@ pub data Tone { from: F64, to: F64, seconds: F64, delay: F64 }
 pub port Speaker {
   // A browser allows sound only after a press, and nothing is played until this has been called.
   open()
+  is_running() -> Bool
+  // A browser that isn't ready to allow this may never answer.
+  resume() within forever -> resumed | refused
   play(tone: Tone)
 }
 
@@ -17,6 +20,13 @@ pub data BrowserSpeaker {}
 pub BrowserSpeaker is Speaker {
   fn open(self) {
     if speaker.audio is none and window.supports("AudioContext") { speaker.audio = AudioContext() }
+  }
+
+  fn is_running(self) -> Bool { (speaker.audio else return false).state == :running }
+
+  fn resume(self) -> Speaker.resume {
+    await (speaker.audio else return :refused).resume() catch _ { return :refused }
+    :resumed
   }
 
   fn play(self, tone: Tone) {
