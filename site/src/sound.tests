@@ -1,4 +1,5 @@
-import test_tabs { BrowserTab, open_tab, wait }
+import tasks
+import test_tabs { BrowserTab, css, open_tab, role, wait }
 import ./player { drop_when, read_result, wait_for }
 import ./speaker { Speaker, Tone }
 
@@ -65,4 +66,78 @@ test "on a first visit by finger, lifting the finger asks for the audio to resum
   Speaker.is_suspended = true
   tab.finger_up()
   expect not Speaker.is_suspended
+}
+
+type Press = space | enter | click | bare_click | tap
+
+fn make(tab: BrowserTab, press: Press) {
+  drop = "Drop the tower"
+  match press {
+    :space | :enter => tab.press(press.name)
+    :click => tab.click(drop)
+    :bare_click => tab.fire_event(drop, "click")
+    :tap => tab.tap(drop)
+  }
+}
+
+test "any press brings the audio back after each interruption, but only while the sound is on" {
+  set_time_limit(120s)
+  (press, is_wanted) = (each(Press.all), each(true, false))
+  tab = first_visit()
+  land(tab)
+  if not is_wanted { tab.press("m") }
+  for left in [4, 3] {
+    wait_for(tab, "firm")
+    Speaker.is_suspended = true
+    make(tab, press)
+    expect tab.is_visible("{left} turtles left") and Speaker.is_suspended != is_wanted
+  }
+}
+
+test "a finger that lifts from the game asks for the audio, even if it dropped nothing" {
+  tab = first_visit()
+  tab.tap("Start again")
+  tab.tap("Drop the tower")
+  expect tab.count(css(".plumb")) == 1
+  expect Speaker.is_open and not Speaker.is_suspended
+}
+
+test "a finger that stays down until the card comes asks for the audio as it lifts" {
+  tab = first_visit()
+  tab.finger_down("Drop the tower", 200.0, 300.0)
+  expect read_result(tab)[0] == "Turtles overboard!"
+  Speaker.is_suspended = true
+  tab.finger_up()
+  expect not Speaker.is_suspended
+}
+
+test "audio that's running isn't asked to resume" {
+  tab = first_visit()
+  for _ in 0..2 { land(tab) }
+  expect Speaker.resume.calls.size == 1
+}
+
+type StubbornSpeaker { refuses_after: Duration }
+
+StubbornSpeaker is Speaker {
+  fn open(self) {}
+  fn is_running(self) -> Bool { false }
+  fn play(self, _tone: Tone) {}
+
+  fn resume(self) -> Speaker.resume {
+    _ = tasks.sleep(@refuses_after)
+    :refused
+  }
+}
+
+test "a refusal, however late, shows no error, delays no drop, and doesn't stop the asking"
+    with Speaker = StubbornSpeaker { refuses_after: each(0s, 1h) } {
+  tab = first_visit()
+  for drops in 1..=2 {
+    drop_when(tab, "firm")
+    expect tab.is_visible("{6 - drops} turtles left") and Speaker.resume.calls.size == drops
+  }
+
+  wait(500ms)
+  expect tab.count(role(:alert)) == 0 and tab.count(css(".toast")) == 0
 }
