@@ -11,6 +11,7 @@ import ./play { Play, play_for }
 import ./result { Result }
 import ./round { Round }
 import ./sky { Starfield }
+import ./sound
 import ./speaker { BrowserSpeaker, Speaker }
 import ./stage { Stage }
 import ./toolbar { Toolbar }
@@ -24,7 +25,7 @@ claim never uses Round.drop except [Play.press]
 view Page() {
   <main class="dark" on.keydown={keys.hear(event)}>
     <Starfield/>
-    <div class="world"><Stage/></div>
+    <div class="world" on.pointerup={hear_lift(event)}><Stage/></div>
     <Toolbar/>
     <Dashboard/>
     if game.current.phase == :over { <Result/> } else { <DropButton/> }
@@ -35,6 +36,12 @@ view Page() {
     <toasts.ToastList/>
     <tooltips.Tooltips/>
   </main>
+}
+
+// A browser allows sound as a finger or a pen lifts, and not as it goes down. If the round has ended
+// by then, it lifts from the picture.
+fn hear_lift(lift: PointerEvent) {
+  if lift.touch or lift.pen { sound.wake() }
 }
 
 // A pointer's click comes within this many milliseconds of its release, even on a slow phone.
@@ -56,7 +63,10 @@ view DropButton() {
     aria-label="Drop the tower"
     autofocus
     on.pointerdown={if event.button == 0 and not double_press.is_pointer_too_soon() { game.press() }}
-    on.pointerup={if event.button == 0 { @released_at = event.time_stamp }}
+    on.pointerup={
+      if event.button == 0 { @released_at = event.time_stamp }
+      hear_lift(event)
+    }
     on.click={if not is_from_pointer(event) { game.press() }}
     on.keydown={
       if event.key is " " | "Enter" {

@@ -11,8 +11,19 @@ pub live is_on = not @muted.value
 
 pub fn toggle() { @muted.set(@is_on) }
 
+// A browser only heeds this during a press.
 pub fn wake() {
-  if @is_on { Speaker.open() }
+  if @is_on {
+    Speaker.open()
+    if not Speaker.is_running() { resume() }
+  }
+}
+
+// An earlier request may never be answered, and a refusal just leaves it to the next press.
+action resume() {
+  overlap if running
+
+  _ = await Speaker.resume()
 }
 
 // Plays whatever goes with the phase that has just begun.

@@ -104,7 +104,7 @@ test "a finger that lifts from the game asks for the audio, even if it dropped n
 
 test "a finger that stays down until the card comes asks for the audio as it lifts" {
   tab = first_visit()
-  tab.finger_down("Drop the tower", 200.0, 300.0)
+  tab.finger_down("Drop the tower", 1000.0, 300.0)  // The card comes on the left.
   expect read_result(tab)[0] == "Turtles overboard!"
   Speaker.is_suspended = true
   tab.finger_up()
