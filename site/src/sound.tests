@@ -1,10 +1,11 @@
 import tasks
-import test_tabs { BrowserTab, css, open_tab, role, wait }
+import test_tabs { BrowserTab, becomes_true, css, open_tab, role, wait }
 import ./player { drop_when, read_result, wait_for }
 import ./speaker { Speaker, Tone }
 
-// Like a phone's, this audio starts suspended, and never resumes unless it's asked to.
-shared type FakeSpeaker { is_open: Bool = false, is_suspended: Bool = true, heard: List<Tone> = [] }
+// Like a phone's, this audio starts suspended, and never resumes unless it's asked to. `tones`
+// are those that have been played and not cut off.
+shared type FakeSpeaker { is_open: Bool = false, is_suspended: Bool = true, tones: List<Tone> = [] }
 
 FakeSpeaker is Speaker {
   fn open(edit self) { @is_open = true }
@@ -18,8 +19,10 @@ FakeSpeaker is Speaker {
   }
 
   fn play(edit self, tone: Tone) {
-    if @is_open { @heard.push(tone) }
+    if @is_open { @tones.push(tone) }
   }
+
+  fn hush(edit self) { @tones.clear() }
 }
 
 with test_tabs, Speaker = FakeSpeaker {}
@@ -41,7 +44,7 @@ test "on a first visit, a landing is heard" {
   land(tab)
 
   // A thud, a chime for the tower's second turtle, and a higher one for a perfect drop.
-  expect Speaker.heard.map(tone => tone.from.round()) == [234.0, 330.0, 524.0]
+  expect Speaker.tones.map(tone => tone.from.round()) == [234.0, 330.0, 524.0]
 }
 
 test "no sound starts after M" {
@@ -55,6 +58,14 @@ test "no sound starts after M" {
   drop_when(tab, "off")
   expect read_result(tab)[0] == "Turtles overboard!"
   expect Speaker.play.calls.size == played
+}
+
+test "M cuts off a landing's chime that has yet to begin" {
+  tab = first_visit()
+  drop_when(tab, "firm")
+  expect becomes_true(1s, () => Speaker.tones.any(tone => tone.delay > 0.0))
+  tab.press("m")
+  expect Speaker.tones.is_empty()
 }
 
 test "on a first visit by finger, lifting the finger asks for the audio to resume" {
@@ -123,6 +134,7 @@ StubbornSpeaker is Speaker {
   fn open(self) {}
   fn is_running(self) -> Bool { false }
   fn play(self, _tone: Tone) {}
+  fn hush(self) {}
 
   fn resume(self) -> Speaker.resume {
     _ = tasks.sleep(@refuses_after)

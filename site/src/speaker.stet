@@ -11,9 +11,14 @@ pub port Speaker {
   // A browser that isn't ready to allow this may never answer.
   resume() within forever -> resumed | refused
   play(tone: Tone)
+  // Cuts off every tone that has been played, even one whose delay hasn't passed.
+  hush()
 }
 
 var audio: AudioContext? = none
+
+// Every tone goes out through this, so unplugging it cuts them all off.
+var outlet: GainNode? = none
 
 pub data BrowserSpeaker {}
 
@@ -40,8 +45,20 @@ pub BrowserSpeaker is Speaker {
     volume.gain.set_value_at_time(0.18, start)
     volume.gain.exponential_ramp_to_value_at_time(0.002, end)
     wave.connect(volume)
-    volume.connect(context.destination)
+    volume.connect(outlet_of(context))
     wave.start(start)
     wave.stop(end)
   }
+
+  fn hush(self) {
+    if speaker.outlet.take() is some(plugged) { plugged.disconnect() }
+  }
+}
+
+fn outlet_of(context: AudioContext) -> GainNode {
+  if @outlet is some(plugged) { return plugged }
+  fresh = GainNode(context)
+  fresh.connect(context.destination)
+  @outlet = fresh
+  fresh
 }
