@@ -22,6 +22,9 @@ with Speaker = BrowserSpeaker {}
 claim never uses Play.new except [play_for]
 claim never uses Round.drop except [Play.press]
 
+// Every tone is played by the one function that's claimed to heed the switch.
+claim never uses Speaker.play except [sound.slide]
+
 view Page() {
   <main class="dark" on.keydown={keys.hear(event)}>
     <Starfield/>

@@ -51,6 +51,8 @@ fn chime(step: Int, delay: F64 = 0.0) {
 }
 
 fn slide(from: F64, to: F64, seconds: F64, delay: F64 = 0.0) {
+  claim before Speaker.play(_) { @is_on }
+
   if not @is_on { return }
   Speaker.play(Tone { from, to, seconds, delay })
 }

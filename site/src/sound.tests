@@ -68,6 +68,25 @@ test "M cuts off a landing's chime that has yet to begin" {
   expect Speaker.tones.is_empty()
 }
 
+test "however the sound goes off, it's silent at once, and can come on again" {
+  set_time_limit(120s)
+  (way, footing) = (each("key", "button", "other tab"), each("firm", "off"))
+  tab = first_visit()
+  for _ in 0..2 {
+    drop_when(tab, footing)
+    expect becomes_true(1s, () => not Speaker.tones.is_empty())
+    match way {
+      "key" => tab.press("m")
+      "button" => tab.click("Sound")
+      else => tab.store(:local, "muted", "true")
+    }
+
+    always(() => Speaker.tones.is_empty(), () => wait(2s))
+    tab.press("r")
+    tab.press("m")
+  }
+}
+
 test "on a first visit by finger, lifting the finger asks for the audio to resume" {
   tab = first_visit()
   wait_for(tab, "firm")
