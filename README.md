@@ -31,6 +31,7 @@ SPEC.md leaves these open, so they were decided here:
 - **A salad is that of the date on which its round starts,** by the player's own calendar, however the round is started. When starting again brings a different one, a brief notice says "A new day, a new salad." A menu that's left open past midnight still shows the old salad's figures, but serves the new one, with no notice.
 - **A salad's stars go to the date on which its round started.** A round that's under way at midnight goes on as it is, and its copied result keeps that date too.
 - **Pressing a button twice never drops the tower.** For half a second after a click or a tap anywhere else, one on the game does nothing. For half a second after Space or Enter presses any other button, neither key drops the tower. A press that's ignored doesn't lengthen that time, and isn't made up later. A click from a screen reader or voice control may look like a key's, and then holds the keys off too.
+- **The game is silent while the sound is off.** Turning it off cuts short whatever is playing.
 - **While the sound is on, the page asks for suspended audio to resume** whenever a finger or a pen lifts from the game, or a click or a key drops the tower. That also brings it back after an interruption, such as a call. A refusal shows no error, and never delays a drop.
 - **There's no clock.** A turtle paces to and fro until you press.
 
@@ -66,6 +67,10 @@ These hold for any turtles and any drops, short of numbers so large that they ov
 - Every play has one lettuce's breeds, weight and pace, and keeps them to its end. That it's the lettuce that was chosen, and that the turtles walk at that pace, is only tested.
 - Choosing a salad or starting one again never serves any but that of the date which the calendar has just given. That this is the player's date at that moment, and the salad that the page opens with, are only tested.
 
+**The sound**
+
+- Nothing asks for a tone while the sound is off. That turning it off cuts short the earlier ones, and that any are played while it's on, is only tested.
+
 ## What's only tested
 
 No proof covers what's drawn or said.
@@ -77,7 +82,7 @@ No proof covers what's drawn or said.
 - That each lettuce in the garden, and each daily salad of 2027 and the next 365 days, can be won with three stars at 60 frames a second. For other salads, a random sample is tried against the rules alone.
 - That the salad goes by the player's own date, and that none comes twice in the ten years from 2027. By chance, a few have the same turtles as another.
 - The pointer, touch, the keys, pausing and saving.
-- That a landing is heard with the sound on, that nothing is with it off, and when the audio is asked to resume.
+- That a landing is heard with the sound on, that turning it off cuts a sound short, and when the audio is asked to resume.
 - That the picture fits a phone, and that the cards and dialogs can be read in windows down to 320 by 200.
 
 The tests of what's heard use a fake speaker. One more checks that playing with Chromium's real audio causes no error, but nobody has listened to it, or tried it on a phone. The game needs sight, since no sound says when to press.

@@ -11,6 +11,13 @@ pub live is_on = not @muted.value
 
 pub fn toggle() { @muted.set(@is_on) }
 
+// This follows the switch and not the button, since another tab may turn the sound off too.
+task keep_quiet {
+  run while not @is_on
+
+  Speaker.hush()
+}
+
 // A browser only heeds this during a press.
 pub fn wake() {
   if @is_on {
