@@ -11,10 +11,6 @@ Tap, click or press Space when the plumb line is over the flat of the shell. The
 
 It's written in Stet, whose pages are experimental. It has only been tried in Chromium.
 
-## Open questions
-
-- **Should the player be told when their saved stars can't be read?** Today one bad entry silently gives a new game. At the next win the old text is kept, under "records.unread".
-
 ## The rules
 
 - A stack stands only if all the weight above each shell balances over its flat part. The very ends count.
@@ -30,9 +26,10 @@ SPEC.md leaves these open, so they were decided here:
 - **A turtle's place is rounded toward the plumb line,** so a flat that's drawn under the line is never a miss.
 - **A salad is that of the date on which its round starts,** by the player's own calendar, however the round is started. When starting again brings a different one, a brief notice says "A new day, a new salad." A menu that's left open past midnight still shows the old salad's figures, but serves the new one, with no notice.
 - **A salad's stars go to the date on which its round started.** A round that's under way at midnight goes on as it is, and its copied result keeps that date too.
-- **Pressing a button twice never drops the tower.** For half a second after a click or a tap anywhere else, one on the game does nothing. For half a second after Space or Enter presses any other button, neither key drops the tower. A press that's ignored doesn't lengthen that time, and isn't made up later. A click from a screen reader or voice control may look like a key's, and then holds the keys off too.
+- **Pressing a button twice in quick succession never drops the tower.** For half a second after a click or a tap anywhere else, one on the game does nothing. For half a second after Space or Enter presses any other button, neither key drops the tower. A press that's ignored doesn't lengthen that time, and isn't made up later. A click from a screen reader or voice control may look like a key's, and then holds the keys off too.
 - **The game is silent while the sound is off.** Turning it off cuts short whatever is playing.
 - **While the sound is on, the page asks for suspended audio to resume** whenever a finger or a pen lifts from the game, or a click or a key drops the tower. That also brings it back after an interruption, such as a call. A refusal shows no error, and never delays a drop.
+- **Saved stars that can't be read give a new game, with no notice.** One bad entry is enough. At the next win the old text is kept, under "records.unread".
 - **There's no clock.** A turtle paces to and fro until you press.
 
 ## What's proved
@@ -65,7 +62,7 @@ These hold for any turtles and any drops, short of numbers so large that they ov
 
 - In every lettuce's level, each turtle is larger and heavier than those before it, and its flat fits on its shell. Both are also checked at run time, whenever a level or a turtle is made.
 - Every play has one lettuce's breeds, weight and pace, and keeps them to its end. That it's the lettuce that was chosen, and that the turtles walk at that pace, is only tested.
-- Choosing a salad or starting one again never serves any but that of the date which the calendar has just given. That this is the player's date at that moment, and the salad that the page opens with, are only tested.
+- A salad that's chosen or started again has the date that the calendar has just given. That this is the player's own date, that asking for a salad brings one, and which one the page opens with, are only tested.
 
 **The sound**
 

@@ -1,6 +1,8 @@
 import test_tabs { BrowserTab, css, open_blank_tab, wait }
 import time { Date }
-import ./player { choose, drop_when, open_game, place_by_selector, place_of, read_result, stars_shown, wait_for }
+import ./player {
+  choose, drop_when, open_game, place_by_selector, place_of, read_result, stars_shown, wait_for,
+}
 
 with test_tabs
 
@@ -153,6 +155,16 @@ test "records that can't be read give a new game" {
   tab = open_with(`{"stars": {"little-gem": 9}}`)
   expect tab.texts(css(".chooser")) == ["Little Gem"]
   expect stars_shown(tab).sum() == 0
+}
+
+test "records that can't be read bring no notice, and are still kept after the next win" {
+  set_time_limit(120s)
+  unread = `{"stars": {"little-gem": 9}}`
+  tab = open_with(unread)
+  expect tab.count(css(".toast, [role=alert]")) == 0
+  for _ in 0..5 { drop_when(tab, "firm") }
+  expect tab.stored(:local, "records") == `{"stars":{"little-gem":3}}`
+  expect tab.stored(:local, "records.unread") == unread
 }
 
 test "a player who has reached the whole garden starts at the day's salad" {
