@@ -41,8 +41,8 @@ view Page() {
   </main>
 }
 
-// A browser allows sound as a finger or a pen lifts, and not as it goes down. If the round has ended
-// by then, it lifts from the picture.
+// A browser allows sound as a finger or a pen lifts, and not as it goes down. If the round has
+// ended by then, it lifts from the picture.
 fn hear_lift(lift: PointerEvent) {
   if lift.touch or lift.pen { sound.wake() }
 }
@@ -65,7 +65,9 @@ view DropButton() {
     class="plain"
     aria-label="Drop the tower"
     autofocus
-    on.pointerdown={if event.button == 0 and not double_press.is_pointer_too_soon() { game.press() }}
+    on.pointerdown={
+      if event.button == 0 and not double_press.is_pointer_too_soon() { game.press() }
+    }
     on.pointerup={
       if event.button == 0 { @released_at = event.time_stamp }
       hear_lift(event)

@@ -18,12 +18,12 @@ task watch_pointers {
 
 // A button that's pressed by Space or Enter gets a click with no count. That's heard on its way
 // down, since it doesn't bubble out of a dialog or a toast.
-task watch_keys {
-  document.on_click(click => hear(click), capture: true)
-}
+task watch_keys { document.on_click(click => hear(click), capture: true) }
 
 fn hear(click: browser.PointerEvent) {
-  if click.detail == 0 and click.target_element?.id != "drop" { @key_pressed_at = Clock.monotonic() }
+  if click.detail == 0 and click.target_element?.id != "drop" {
+    @key_pressed_at = Clock.monotonic()
+  }
 }
 
 pub fn is_pointer_too_soon() -> Bool { is_recent(@pointer_pressed_at) }

@@ -6,12 +6,12 @@ import ./player { drop_when, read_result }
 pub fn has_just_dropped(tab: BrowserTab) -> Bool { tab.count(css(".plumb, .result")) == 0 }
 
 pub table Screen | buttons: Str {
-  playing    | "header button"
-  menu       | "dialog button"
-  help       | "dialog button"
-  lost       | ".result button"
-  won        | ".result button"
-  unsaved    | "[role=alert] button"
+  playing        | "header button"
+  menu           | "dialog button"
+  help           | "dialog button"
+  lost           | ".result button"
+  won            | ".result button"
+  unsaved        | "[role=alert] button"
 }
 
 pub fn go_to(tab: BrowserTab, screen: Screen) {

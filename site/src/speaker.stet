@@ -8,9 +8,11 @@ pub port Speaker {
   // A browser allows sound only after a press, and nothing is played until this has been called.
   open()
   is_running() -> Bool
+
   // A browser that isn't ready to allow this may never answer.
   resume() within forever -> resumed | refused
   play(tone: Tone)
+
   // Cuts off every tone that has been played, even one whose delay hasn't passed.
   hush()
 }
