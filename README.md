@@ -31,6 +31,27 @@ SPEC.md leaves these open, so they were decided here:
 - **While the sound is on, the page asks for suspended audio to resume** whenever a finger or a pen lifts from the game, or a click or a key drops the tower. That also brings it back after an interruption, such as a call. A refusal shows no error, and never delays a drop.
 - **Saved stars that can't be read give a new game, with no notice.** One bad entry is enough. At the next win the old text is kept, under "records.unread".
 - **There's no clock.** A turtle paces to and fro until you press.
+- **Nothing covers a weight in a standing tower.**
+- **On a phone, the card leaves the bottom turtle in sight,** and no parachute leaves by the right edge.
+
+### The banquet
+
+It's always the same: one tower, fourteen walkers, and 18 lettuces that weigh 1 each, at every 10 cm of lean.
+
+- A lettuce that's reached weighs at the top turtle's mouth, and then at its middle for the rest of the round. It's eaten only if the tower stands both times. The next is judged by the new lean, so one drop may bring several bites.
+- A standing tower balances over every shell with all that it has swallowed, which counts in the plumb line and the lean too.
+- "Will hold" is how many lettuces in all the tower would bear, up to 18. No bite up to that number tips it, and the bite after it does. A drop on the stripes lowers it, and nothing else changes it.
+- A turtle sweats when its joint won't bear the next lettuce.
+- The round ends with a miss, a bite too many, the last turtle or the last lettuce. The score is the number eaten.
+- The best is saved at the press that earns it. No round lowers it, and a banquet never changes any stars.
+
+These were left open, so they were decided here:
+
+- **"Eaten", "to go" and the sweat follow the swallows as they're acted out,** and "Will hold" changes at the press. While a lettuce is in reach, and after the last, "to go" says "Reached!"
+- **Both ends of a flat may be striped,** since a bite and a swallow can pull opposite ways. Once the next bite is sure to tip the tower, no drop can lower "Will hold", so the whole flat is green.
+- **The gain that's noted for a drop** is from before any swallow that it brings.
+- **"A new best!" goes by the best when the round began,** even if another tab has done better since. The higher one is what's kept.
+- **The best is saved apart from the stars,** so neither is lost if the other can't be read. A best that can't be read counts as 0.
 
 ## What's proved
 
