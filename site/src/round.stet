@@ -23,6 +23,7 @@ pub type Round {
   // The lettuce is the level's, and weighs on the top turtle's mouth.
   claim @lettuce.weight == @level.lettuce_weight
   claim @lettuce.moment == @level.lettuce_weight * @level.turtles[0].mouth()
+  claim @tower.swallowed == no_load
   // The outcome tells the truth about the tower.
   claim is_true_of(@outcome, @tower, @level, @lettuce)
 

@@ -2,9 +2,11 @@
 import ./balance { Load, balances, fails_first_at, highest_failure, load_of, no_load, stands }
 import ./turtle { Placed, Turtle }
 
-pub type Tower { pub readonly stack: List<Placed> }
+pub type Tower { pub readonly stack: List<Placed>, pub readonly swallowed: Load = no_load }
   claim @stack.size >= 1 and @stack[0].x == 0
-  claim stands(@stack, no_load)
+  // What's been swallowed weighs at the top turtle's middle, and counts at every joint.
+  claim @swallowed.moment == 0
+  claim stands(@stack, @swallowed)
 
 // A stack that gave way under its own weight and `extra`. The turtles above `joint` fall.
 pub type Collapse {
@@ -18,32 +20,53 @@ pub type Collapse {
 pub type Footing = firm | shaky | off
 
 pub fn Tower.new(top: Turtle) -> Tower {
-  claim result.stack == [Placed { turtle: top, x: 0 }]
+  claim result.stack == [Placed { turtle: top, x: 0 }] and result.swallowed == no_load
 
   Tower { stack: [Placed { turtle: top, x: 0 }] }
 }
 
 pub fn Tower.footing(self, under: Placed, burden: Load) -> Footing {
-  claim (result == :off) == not balances(@stack, no_load, under)
-  claim (result == :firm) == (balances(@stack, no_load, under) and balances(@stack, burden, under))
+  claim (result == :off) == not balances(@stack, @swallowed, under)
+  claim (result == :firm)
+    == (balances(@stack, @swallowed, under) and balances(@stack, burden, under))
 
-  if not load_of(@stack, no_load).rests_on(under) { return :off }
+  if not load_of(@stack, @swallowed).rests_on(under) { return :off }
   if load_of(@stack, burden).rests_on(under) { :firm } else { :shaky }
 }
 
 // Sets the whole tower on a turtle's back, and returns the collapse if it doesn't stand there.
 pub fn Tower.set_on(edit self, under: Placed) -> Collapse? {
-  claim (result is none) == balances(old @stack, no_load, under)
+  claim @swallowed == old @swallowed
+  claim (result is none) == balances(old @stack, @swallowed, under)
   claim if result is none { @stack == old @stack + [under] } else { identical(self, old self) }
   claim if result is some(collapse) {
     collapse.stack == @stack + [under]
       and collapse.joint == @stack.size
-      and collapse.extra == no_load
+      and collapse.extra == @swallowed
   }
 
   taller = @stack + [under]
-  if collapse_of(taller, no_load) is some(collapse) { return collapse }
+  if collapse_of(taller, @swallowed) is some(collapse) { return collapse }
   @stack = taller
+  none
+}
+
+// Has the top turtle swallow something, and returns the collapse if the tower doesn't stand with
+// it.
+pub fn Tower.swallow(edit self, weight: Size) -> Collapse? {
+  claim @stack == old @stack
+  claim if result is some(collapse) {
+    identical(self, old self)
+      and collapse.stack == @stack
+      and collapse.extra.weight == @swallowed.weight + weight
+      and collapse.extra.moment == 0
+  } else {
+    @swallowed.weight == old @swallowed.weight + weight
+  }
+
+  fuller = Load { weight: @swallowed.weight + weight }
+  if collapse_of(@stack, fuller) is some(collapse) { return collapse }
+  @swallowed = fuller
   none
 }
 
@@ -54,12 +77,15 @@ pub fn collapse_of(stack: [Placed], extra: Load) -> Collapse? {
   Collapse { stack, extra, joint: try highest_failure(stack, extra) }
 }
 
-// How far the top turtle is out beyond the tower's balance point, rounded down.
-pub fn Tower.lean(self) -> Int {
-  spec weight = @stack.sum(placed => placed.turtle.weight)
-  spec moment = @stack.sum(placed => placed.turtle.weight * placed.x)
+pub fn Tower.lean(self) -> Int { lean_of(@stack, @swallowed) }
+
+// How far a tower's top turtle is out beyond its balance point, rounded down.
+pub fn lean_of(stack: [Placed], extra: Load) -> Int {
+  require stack.size >= 1
+  spec weight = extra.weight + stack.sum(placed => placed.turtle.weight)
+  spec moment = extra.moment + stack.sum(placed => placed.turtle.weight * placed.x)
   claim result * weight <= -moment < (result + 1) * weight
 
-  load = load_of(@stack, no_load)
+  load = load_of(stack, extra)
   (-load.moment).floor_div(load.weight)
 }
