@@ -8,9 +8,12 @@ import ./turtle { Breed, Placed, Turtle }
 const tiny_turtle = Turtle { size: 10, half_flat: 6, weight: 4 }
 const first_walker_size = 15
 const growth = 3
+const salad_pace = 1.0
 
 // `greed` is the lettuce's distance, as a percentage of how far a flawless player would lean the
 // tower with one turtle to spare. So every lettuce can be won with all three stars.
+pub type Meal = single(greed: Int) | banquet(spacing: Int)
+
 pub data Lettuce {
   key id: Text,
   name: Text,
@@ -18,7 +21,7 @@ pub data Lettuce {
   note: Text,
   breeds: List<Breed>,  // Those of the turtles that walk.
   weight: Size,
-  greed: Int,
+  meal: Meal,
   pace: F64,
   hue: Int,
 }
@@ -30,7 +33,7 @@ pub const lettuces: List<Lettuce> = [
     note: "This lettuce weighs nothing, so be as greedy as you dare.",
     breeds: [:box, :box, :box, :box, :box, :box],
     weight: 0,
-    greed: 80,
+    meal: :single(greed: 80),
     pace: 0.8,
     hue: 105,
   },
@@ -40,7 +43,7 @@ pub const lettuces: List<Lettuce> = [
     note: "This lettuce is heavy enough to tip a greedy tower.",
     breeds: [:box, :box, :box, :box, :box, :box, :box],
     weight: 1,
-    greed: 84,
+    meal: :single(greed: 84),
     pace: 0.85,
     hue: 80,
   },
@@ -50,7 +53,7 @@ pub const lettuces: List<Lettuce> = [
     note: "Pancake turtles are wide, light and quick.",
     breeds: [:box, :pancake, :box, :pancake, :pancake, :box, :pancake, :box],
     weight: 1,
-    greed: 87,
+    meal: :single(greed: 87),
     pace: 0.9,
     hue: 130,
   },
@@ -60,7 +63,7 @@ pub const lettuces: List<Lettuce> = [
     note: "Domes are narrow, but their weight counts.",
     breeds: [:pancake, :box, :dome, :box, :dome, :pancake, :dome, :box, :dome],
     weight: 2,
-    greed: 89,
+    meal: :single(greed: 89),
     pace: 1.0,
     hue: 345,
   },
@@ -70,7 +73,7 @@ pub const lettuces: List<Lettuce> = [
     note: "Snappers go in fits and starts.",
     breeds: [:box, :snapper, :box, :snapper, :pancake, :snapper, :dome, :snapper, :box, :snapper],
     weight: 2,
-    greed: 90,
+    meal: :single(greed: 90),
     pace: 1.0,
     hue: 62,
   },
@@ -82,11 +85,22 @@ pub const lettuces: List<Lettuce> = [
       :pancake, :box, :snapper, :dome, :pancake, :snapper, :box, :dome, :pancake, :snapper, :dome,
     ],
     weight: 4,
-    greed: 92,
+    meal: :single(greed: 92),
     pace: 1.1,
     hue: 160,
   },
 ]
+
+pub const banquet = Lettuce {
+  id: "banquet",
+  name: "Banquet",
+  note: "A greedy drop may bring the tower down ten lettuces later.",
+  breeds: List.filled_by(14, i => [Breed.box, :pancake, :snapper, :dome][i % 4]),
+  weight: 1,
+  meal: :banquet(spacing: 10),
+  pace: salad_pace,
+  hue: 95,
+}
 
 // The lettuce that follows this one in the garden.
 pub fn Lettuce.next(self) -> Lettuce? {
@@ -109,8 +123,8 @@ pub fn daily(date: Date) -> Lettuce {
     note: "Everyone gets this same line of turtles today.",
     breeds,
     weight: rng.between(1, 3),
-    greed: 89,
-    pace: 1.0,
+    meal: :single(greed: 89),
+    pace: salad_pace,
     hue: rng.between(60, 160),
   }
 }
@@ -122,11 +136,15 @@ pub proof fn salads_are_not_in_the_garden(date: Date) {
 
 pub fn Lettuce.level(self) -> Level {
   claim result.turtles.map(turtle => turtle.breed) == [tiny_turtle.breed] + @breeds
-  claim result.lettuce_weight == @weight
+  claim result.lettuce_weight == @weight and result.is_banquet == (@meal is :banquet(_))
 
   turtles = line_up(@breeds)
-  distance = flawless_lean(turtles[..turtles.size - 1], @weight) * @greed / 100
-  Level { turtles, distance, lettuce_weight: @weight }
+  distance = match @meal {
+    :single(greed) => flawless_lean(turtles[..turtles.size - 1], @weight) * greed / 100
+    :banquet(spacing) => spacing
+  }
+
+  Level { turtles, distance, lettuce_weight: @weight, is_banquet: @meal is :banquet(_) }
 }
 
 // A breed's flat, as a percentage of its shell, and its weight, as one of the tower that it gets.

@@ -1,9 +1,12 @@
-// What a round is played with: a line of turtles, and a lettuce to reach.
-import ./balance { Load }
+// What a round is played with: a line of turtles, and a lettuce or a banquet to reach.
+import ./balance { Load, no_load }
 import ./turtle { Positive, Turtle }
 
-// `distance` is how far the tower has to lean for the top turtle's mouth to touch the lettuce.
-pub data Level { turtles: List<Turtle>, distance: Positive, lettuce_weight: Size }
+pub const banquet_lettuces = 18
+
+// `distance` is how far the tower has to lean for the top turtle's mouth to touch the lettuce. At a
+// banquet, each one hangs that much further than the last.
+pub data Level { turtles: List<Turtle>, distance: Positive, lettuce_weight: Size, is_banquet: Bool = false }
   where turtles.size >= 2 and are_ever_larger(turtles)
 
 // Each turtle is larger and heavier than all of those before it.
@@ -31,4 +34,24 @@ fn are_ever_larger(turtles: [Turtle]) -> Bool {
 // A lettuce weighs on the tower at the top turtle's mouth, and not at its middle.
 pub fn lettuce_load(top: Turtle, weight: Size) -> Load {
   Load { weight, moment: weight * top.mouth() }
+}
+
+// The lean that reaches the next lettuce, once this many have been eaten.
+pub fn Level.distance_after(self, eaten: Size) -> Int { (eaten + 1) * @distance }
+
+// What the top turtle has inside it, once it has eaten this many. Only a banquet is swallowed.
+pub fn Level.belly(self, eaten: Size) -> Load {
+  claim result.moment == 0
+  claim result.weight == if @is_banquet { eaten * @lettuce_weight } else { 0 }
+
+  if @is_banquet { Load { weight: eaten * @lettuce_weight } } else { no_load }
+}
+
+// The same, with the next lettuce in its mouth.
+pub fn Level.bite_after(self, eaten: Size) -> Load {
+  claim result.weight == @belly(eaten).weight + @lettuce_weight
+  claim result.moment == @lettuce_weight * @turtles[0].mouth()
+
+  mouthful = lettuce_load(@turtles[0], @lettuce_weight)
+  Load { ..mouthful, weight: @belly(eaten).weight + mouthful.weight }
 }

@@ -130,8 +130,8 @@ pub fn Play.press(edit self) {
   // What comes of it is what the bob warned of, and the note on the landing says so.
   claim if (old self).footing() is some(warning) {
     (@round.outcome is :missed(_)) == (warning == :off)
-      and stands(@round.tower.stack, @round.lettuce)
-        == (stands(old @round.tower.stack, @round.lettuce) and warning != :shaky)
+      and stands(@round.tower.stack, @round.next_bite())
+        == (stands(old @round.tower.stack, @round.next_bite()) and warning != :shaky)
       and @landing?.footing == warning
       and @landing?.gain == @round.tower.lean() - old @round.tower.lean()
       and @landing?.is_perfect

@@ -1,72 +1,89 @@
-// One try for a lettuce, from the lone turtle to the bite or the fall.
-import ./balance { Load, balances, no_load, stands }
-import ./level { Level, lettuce_load }
-import ./tower { Collapse, Footing, Tower, collapse_of }
+// One try for a lettuce or a banquet, from the lone turtle to the last bite or the fall.
+import ./balance { Load, balances, stands }
+import ./level { Level, banquet_lettuces }
+import ./tower { Collapse, Footing, Tower, collapse_of, lean_of }
 import ./turtle { Placed, Turtle }
 
 pub type Outcome =
   | building
   | missed(Collapse)      // The tower came down on a shell that it didn't balance on.
-  | short                 // The turtles ran out before the lettuce was in reach.
-  | overloaded(Collapse)  // The lettuce was reached, and its weight brought the tower down.
-  | fed                   // The lettuce was reached, and the tower held it.
+  | short                 // The turtles ran out before the last lettuce was in reach.
+  | overloaded(Collapse)  // A lettuce was reached, and its weight brought the tower down.
+  | fed                   // The last lettuce was reached, and the tower held it.
 
 pub type Round {
   pub readonly level: Level,
-  pub readonly lettuce: Load,
   pub readonly tower: Tower,
+  pub readonly eaten: Size = 0,  // A single lettuce stays in the mouth, and isn't counted.
   pub readonly outcome: Outcome,
 }
   // The tower is made of the level's turtles, in their order.
   claim @tower.stack.size <= @level.turtles.size
   claim every i in 0..@tower.stack.size { @tower.stack[i].turtle == @level.turtles[i] }
-  // The lettuce is the level's, and weighs on the top turtle's mouth.
-  claim @lettuce.weight == @level.lettuce_weight
-  claim @lettuce.moment == @level.lettuce_weight * @level.turtles[0].mouth()
-  claim @tower.swallowed == no_load
+  // The tower carries all that's been eaten, and a banquet is finished just when that's all of it.
+  claim @tower.swallowed == @level.belly(@eaten)
+  claim if @level.is_banquet {
+    @eaten <= banquet_lettuces and (@outcome == :fed) == (@eaten == banquet_lettuces)
+  } else {
+    @eaten == 0
+  }
   // The outcome tells the truth about the tower.
-  claim is_true_of(@outcome, @tower, @level, @lettuce)
+  claim is_true_of(@outcome, @tower, @level, @eaten)
 
-spec fn is_true_of(outcome: Outcome, tower: Tower, level: Level, lettuce: Load) -> Bool {
-  reaches = tower.lean() >= level.distance
+spec fn is_true_of(outcome: Outcome, tower: Tower, level: Level, eaten: Size) -> Bool {
+  reaches = reaches_next(tower.stack, level, eaten)
   has_turtles_left = tower.stack.size < level.turtles.size
+  bite = level.bite_after(eaten)
   match outcome {
     :building => not reaches and has_turtles_left
     :missed(collapse) => not reaches and has_turtles_left and is_miss_of(collapse, tower, level)
     :short => not reaches and not has_turtles_left
-    :overloaded(collapse) => reaches and collapse.stack == tower.stack and collapse.extra == lettuce
-    :fed => reaches and stands(tower.stack, lettuce)
+    :overloaded(collapse) => reaches
+      and collapse.stack == tower.stack
+      and collapse.extra == if stands(tower.stack, bite) { level.belly(eaten + 1) } else { bite }
+    :fed => level.is_banquet or (reaches and stands(tower.stack, bite))
   }
 }
 
-// What falls in a miss is this whole tower, off the level's next turtle, with no lettuce on it.
+// With this many lettuces inside it, the tower leans as far as the next.
+spec fn reaches_next(stack: [Placed], level: Level, eaten: Size) -> Bool {
+  lean_of(stack, level.belly(eaten)) >= (eaten + 1) * level.distance
+}
+
+// The tower stands with that next one in the mouth, and again once it's swallowed.
+spec fn holds_next(stack: [Placed], level: Level, eaten: Size) -> Bool {
+  stands(stack, level.bite_after(eaten)) and stands(stack, level.belly(eaten + 1))
+}
+
+// What falls in a miss is this whole tower, off the level's next turtle, with nothing in its mouth.
 spec fn is_miss_of(collapse: Collapse, tower: Tower, level: Level) -> Bool {
   size = tower.stack.size
   collapse.joint == size
     and collapse.stack.size == size + 1
     and collapse.stack[..size] == tower.stack
     and level.turtles.get(size) == collapse.stack[size].turtle
-    and collapse.extra == no_load
+    and collapse.extra == tower.swallowed
 }
 
 pub fn Round.new(level: Level) -> Round {
   claim result.level == level and result.outcome == :building and result.tower.stack.size == 1
-  claim result.lettuce.weight == level.lettuce_weight
-  claim result.lettuce.moment == level.lettuce_weight * level.turtles[0].mouth()
+  claim result.eaten == 0
 
-  top = level.turtles[0]
-  lettuce = lettuce_load(top, level.lettuce_weight)
-  Round { level, lettuce, tower: Tower(top), outcome: :building }
+  Round { level, tower: Tower(level.turtles[0]), outcome: :building }
 }
 
-// How much further the tower has to lean.
-pub fn Round.gap(self) -> Int {
-  claim if result != 0 { result > 0 and @tower.lean() + result == @level.distance }
+pub fn Round.next_bite(self) -> Load { @level.bite_after(@eaten) }
 
-  // The player is told "Reached!" just when the round has been won.
+// How much further the tower has to lean for the next lettuce.
+pub fn Round.gap(self) -> Int {
+  claim if result != 0 {
+    result > 0 and @tower.lean() + result == (@eaten + 1) * @level.distance
+  }
+
+  // There's no way left to go just when the round has ended with a bite.
   claim (result == 0) == (@outcome is :fed | :overloaded(_))
 
-  max(@level.distance - @tower.lean(), 0)
+  if @outcome == :fed { 0 } else { max(@level.distance_after(@eaten) - @tower.lean(), 0) }
 }
 
 // The turtles that aren't in the tower yet, with the next one first.
@@ -86,10 +103,12 @@ fn Round.next_at(self, x: Int) -> Placed {
 pub fn Round.footing(self, x: Int) -> Footing {
   require @outcome == :building
   spec under = Placed { turtle: @level.turtles[@tower.stack.size], x }
-  claim (result == :off) == not balances(@tower.stack, no_load, under)
-  claim if result != :off { (result == :firm) == balances(@tower.stack, @lettuce, under) }
+  claim (result == :off) == not balances(@tower.stack, @tower.swallowed, under)
+  claim if result != :off {
+    (result == :firm) == balances(@tower.stack, @next_bite(), under)
+  }
 
-  @tower.footing(@next_at(x), @lettuce)
+  @tower.footing(@next_at(x), @next_bite())
 }
 
 // Sets the tower on the next turtle, whose middle is at `x`.
@@ -97,8 +116,8 @@ pub fn Round.drop(edit self, x: Int) {
   require @outcome == :building
   spec before = old @tower.stack
   spec under = Placed { turtle: old @level.turtles[before.size], x }
-  claim @level == old @level and @lettuce == old @lettuce
-  claim (@outcome is :missed(_)) == not balances(before, no_load, under)
+  claim @level == old @level
+  claim (@outcome is :missed(_)) == not balances(before, old @tower.swallowed, under)
 
   // Earlier placements never shift.
   claim @tower.stack == if @outcome is :missed(_) { before } else { before + [under] }
@@ -106,43 +125,56 @@ pub fn Round.drop(edit self, x: Int) {
   // A miss is shown where it happened.
   claim if @outcome is :missed(collapse) { collapse.stack == before + [under] }
 
+  // It eats only what it reaches and holds. The outcome says why it ate no more.
+  claim @eaten >= old @eaten and if @outcome is :missed(_) { @eaten == old @eaten }
+  claim every eaten in old @eaten..@eaten {
+    reaches_next(@tower.stack, @level, eaten) and holds_next(@tower.stack, @level, eaten)
+  }
+
   // The player's warning can be trusted. A tower falls at once just when its footing was off, and
   // it can bear the lettuce just when none of its footings was shaky.
   claim (@outcome is :missed(_)) == ((old self).footing(x) == :off)
-  claim stands(@tower.stack, @lettuce)
-    == (stands(before, @lettuce) and (old self).footing(x) != :shaky)
+  claim if not @level.is_banquet {
+    stands(@tower.stack, @next_bite())
+      == (stands(before, @next_bite()) and (old self).footing(x) != :shaky)
+  }
 
   next = @next_at(x)
-  var tower = @tower
+  var tower = @tower, eaten = @eaten
   outcome = if tower.set_on(next) is some(collapse) {
     Outcome.missed(collapse)
   } else {
-    judge(tower, @level, @lettuce)
+    eat(edit tower, edit eaten, @level)
   }
 
-  self = Round { ..self, tower, outcome }
+  self = Round { ..self, tower, eaten, outcome }
 }
 
-fn judge(tower: Tower, level: Level, lettuce: Load) -> Outcome {
-  if tower.lean() < level.distance {
-    return if tower.stack.size < level.turtles.size { :building } else { :short }
+// Takes each lettuce that's in reach. A swallow changes the lean that the next is judged by.
+fn eat(edit tower: Tower, edit eaten: Size, level: Level) -> Outcome {
+  while tower.lean() >= level.distance_after(eaten) {
+    if collapse_of(tower.stack, level.bite_after(eaten)) is some(fall) { return :overloaded(fall) }
+    if not level.is_banquet { return :fed }
+    if tower.swallow(level.lettuce_weight) is some(fall) { return :overloaded(fall) }
+    eaten += 1
+    if eaten == banquet_lettuces { return :fed }
   }
 
-  if collapse_of(tower.stack, lettuce) is some(collapse) { :overloaded(collapse) } else { :fed }
+  if tower.stack.size < level.turtles.size { :building } else { :short }
 }
 
-// A round can earn each of these stars.
+// A round can earn each of these stars, unless it's a banquet.
 pub data Stars { has_reached: Bool, has_held: Bool, has_spared: Bool }
 
 pub fn Round.stars(self) -> Stars {
-  claim result.has_reached == (@tower.lean() >= @level.distance)
-  claim result.has_held == (result.has_reached and stands(@tower.stack, @lettuce))
+  claim result.has_reached == (not @level.is_banquet and @tower.lean() >= @level.distance)
+  claim result.has_held == (result.has_reached and stands(@tower.stack, @next_bite()))
   claim result.has_spared == (result.has_reached and @tower.stack.size < @level.turtles.size)
 
-  has_reached = @outcome is :fed | :overloaded(_)
+  has_reached = not @level.is_banquet and @outcome is :fed | :overloaded(_)
   Stars {
     has_reached,
-    has_held: @outcome == :fed,
+    has_held: has_reached and @outcome == :fed,
     has_spared: has_reached and not @waiting().is_empty(),
   }
 }
@@ -157,9 +189,11 @@ spec fn one_if(is_won: Bool) -> Int {
   if is_won { 1 } else { 0 }
 }
 
-// A round that's lost or unfinished has no star, a win has at least one, and a fall never has
-// three.
+// A banquet has no star, and nor has a round that's lost or unfinished. A win has at least one, and
+// a fall never has three.
 pub proof fn stars_follow_the_outcome(round: Round) {
-  claim (round.stars().count() > 0) == (round.outcome is :fed | :overloaded(_))
-  claim (round.stars().count() == 3) == (round.outcome == :fed and round.waiting().size > 0)
+  spec has_stars = not round.level.is_banquet
+  claim (round.stars().count() > 0) == (has_stars and round.outcome is :fed | :overloaded(_))
+  claim (round.stars().count() == 3)
+    == (has_stars and round.outcome == :fed and round.waiting().size > 0)
 }

@@ -1,3 +1,5 @@
+import ./balance { no_load }
+
 // The top turtle's mouth is 15 ahead of its middle, so it and the lettuce balance at 5.
 fn play(places: [Int], distance: Int = 12) -> Round {
   turtles: List<Turtle> = [

@@ -140,7 +140,7 @@ fn ending(play: Play) -> Scene {
 fn show_strain(edit turtles: [Pose], round: Round) {
   stack = round.tower.stack
   for joint in 1..stack.size {
-    if not load_of(stack[..joint], round.lettuce).rests_on(stack[joint]) {
+    if not load_of(stack[..joint], round.next_bite()).rests_on(stack[joint]) {
       turtles[joint].mood = :nervous
     }
   }
@@ -148,6 +148,6 @@ fn show_strain(edit turtles: [Pose], round: Round) {
 
 // How much of the front of the walker's flat is shaky. If it's negative, it's the back that is.
 pub fn shaky_length(round: Round) -> F64 {
-  laden = load_of(round.tower.stack, round.lettuce)
+  laden = load_of(round.tower.stack, round.next_bite())
   F64(laden.moment) / F64(laden.weight) - balance_point(round.tower.stack)
 }

@@ -9,11 +9,11 @@ import ./tumble { overshoot }
 pub fn advice(play: Play, note: Str) -> Str {
   round = play.round
   if round.outcome != :building { return "" }
-  if highest_failure(round.tower.stack, round.lettuce) is not none {
+  if highest_failure(round.tower.stack, round.next_bite()) is not none {
     return "Someone's sweating. If this tower gets to the lettuce, it won't hold it."
   }
 
-  match (round.tower.stack.size, round.lettuce.weight > 0) {
+  match (round.tower.stack.size, round.next_bite().weight > 0) {
     (1, false) => "Tap or press Space when the plumb line is over the flat of the shell."
     (1, true) => "The stripes will bear the tower, but not the lettuce too. Aim just behind them."
     (2 | 3, false) => "The nearer the front tip of the flat, the further the tower leans."

@@ -1,0 +1,18 @@
+// Some banquets that several files' tests play. Each place is measured from the top turtle.
+import ./garden
+import ./round { Round }
+
+pub const clean_plate = [-9, -17, -22, -28, -43, -59, -70, -82, -106, -129, -145, -160, -191, -221]
+pub const tips_at_the_eighth = [-9, -19, -25, -32, -48, -65, -76, -88]
+pub const tips_at_the_first = [-10, -22]
+pub const misses_after_one = [-9, -18, -28]
+pub const runs_out = [-4, -11, -14, -18, -30, -44, -53, -62, -82, -103, -116, -128, -156, -183]
+
+// The top two balance at 8, on the very back of the next flat. No walker goes as far as this.
+pub const tips_backward = [12, 24, 4, -5, -22]
+
+pub fn banquet_after(places: [Int]) -> Round {
+  var round = Round(garden.banquet.level())
+  for x in places { round.drop(x) }
+  round
+}
