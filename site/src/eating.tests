@@ -4,6 +4,7 @@ import ./banquets {
   banquet_after, clean_plate, misses_after_one, runs_out, tips_at_the_eighth, tips_at_the_first,
   tips_backward,
 }
+import ./garden
 
 test "fourteen turtles walk at a banquet, in a repeating order" {
   walkers = banquet_after([]).waiting().list()
@@ -54,4 +55,123 @@ test "a lettuce that's borne in the mouth, but not once it's swallowed, isn't ea
   expect round.outcome is :overloaded(collapse)
     and collapse.joint == 2
     and collapse.extra == Load { weight: 1 }
+}
+
+test "what the tower will hold goes down on the stripes, and stays on the green" {
+  for i, x in clean_plate {
+    round = banquet_after(clean_plate[..i])
+    expect round.footing(x) == :firm and round.footing(x - 1) != :firm
+    expect banquet_after(clean_plate[..i + 1]).will_hold() == 18
+  }
+
+  for i, x in tips_at_the_eighth {
+    expect banquet_after(tips_at_the_eighth[..i]).footing(x) == if i == 1 { :shaky } else { :firm }
+    expect banquet_after(tips_at_the_eighth[..i + 1]).will_hold() == if i == 0 { 18 } else { 7 }
+  }
+
+  expect banquet_after([-10]).will_hold() == 0 and banquet_after([-10]).footing(-22) == :firm
+  expect banquet_after([-9, -18]).will_hold() == 16
+  expect banquet_after([-9, -18]).footing(-28) == :off
+}
+
+// A slow banquet, from the ticket's words. It shares only the line of turtles with the real one.
+data Model { places: List<Int> = [0], eaten: Int = 0, ending: Text = "", joint: Int? = none }
+
+const diners = garden.banquet.level().turtles
+
+// The highest joint that fails, with a lettuce at each of these places.
+fn Model.failure(self, lettuces: [Int]) -> Int? {
+  var weight: Int = lettuces.size, moment = lettuces.sum()
+  for joint in 1..@places.size {
+    weight += diners[joint - 1].weight
+    moment += diners[joint - 1].weight * @places[joint - 1]
+    (middle, half_flat) = (@places[joint], diners[joint].half_flat)
+    if not ((middle - half_flat) * weight <= moment <= (middle + half_flat) * weight) {
+      return joint
+    }
+  }
+
+  none
+}
+
+fn Model.failure_at_lettuce(self, number: Int) -> Int? {
+  if @failure(List.filled(number - 1, 0) + [15]) is some(joint) { return joint }
+  @failure(List.filled(number, 0))
+}
+
+fn Model.will_hold(self) -> Int {
+  var held = @eaten
+  while held < 18 and @failure_at_lettuce(held + 1) is none { held += 1 }
+  held
+}
+
+fn Model.to_go(self) -> Int {
+  var weight = @eaten, moment = 0
+  for i, x in @places {
+    weight += diners[i].weight
+    moment += diners[i].weight * x
+  }
+
+  10 * (@eaten + 1) - (-moment).floor_div(weight)
+}
+
+fn Model.after(self, x: Int) -> Model {
+  var next = Model { ..self, places: @places + [x] }
+  if next.failure(List.filled(@eaten, 0)) is some(joint) {
+    return Model { ..self, ending: "missed", joint }
+  }
+
+  while next.to_go() <= 0 {
+    if next.failure_at_lettuce(next.eaten + 1) is some(joint) {
+      return Model { ..next, ending: "tipped", joint }
+    }
+
+    next.eaten += 1
+    if next.eaten == 18 { return Model { ..next, ending: "clean" } }
+  }
+
+  Model { ..next, ending: if next.places.size == 15 { "short" } else { "" } }
+}
+
+// Each drop is `slack` behind the front of the green, or if it's negative, that far into the
+// stripes.
+type Slack = Int where -3 <= it <= 40
+
+fn compare_with_model(slacks: [Slack]) {
+  var round = banquet_after([]), model = Model {}
+  for slack in slacks {
+    if round.outcome != :building { break }
+    var green = List<Int>()
+    for x in -round.tower.lean() - 55..-round.tower.lean() + 55 {
+      next = model.after(x)
+      is_lower = next.will_hold() < model.will_hold()
+      footing = round.footing(x)
+      expect footing
+        == if next.ending == "missed" { :off } else if is_lower { :shaky } else { :firm }
+      if footing == :firm { green.push(x) }
+    }
+
+    round.drop(green[0] + slack)
+    model = model.after(green[0] + slack)
+    expect round.eaten == model.eaten and round.will_hold() == model.will_hold()
+    match round.outcome {
+      :building => expect model.ending == "" and round.gap() == model.to_go()
+      :short => expect model.ending == "short" and round.gap() == model.to_go()
+      :missed(collapse) => expect model.ending == "missed" and model.joint == collapse.joint
+      :overloaded(collapse) => expect model.ending == "tipped" and model.joint == collapse.joint
+      :fed => expect model.ending == "clean"
+    }
+  }
+}
+
+test "any banquet goes as the slow model's does" (slacks: [Slack; 14]) {
+  set_time_limit(120s)
+  compare_with_model(slacks)
+}
+
+test "so does a flawless one with a single greedy drop" {
+  set_time_limit(120s)
+  var slacks: [Slack; 14] = [0; 14]
+  slacks[each(0..14)] = each(-1, -2, -3)
+  compare_with_model(slacks)
 }

@@ -1,5 +1,5 @@
 // One try for a lettuce or a banquet, from the lone turtle to the last bite or the fall.
-import ./balance { Load, balances, stands }
+import ./balance { Load, balances, highest_failure, load_of, stands }
 import ./level { Level, banquet_lettuces }
 import ./tower { Collapse, Footing, Tower, collapse_of, lean_of }
 import ./turtle { Placed, Turtle }
@@ -55,6 +55,10 @@ spec fn holds_next(stack: [Placed], level: Level, eaten: Size) -> Bool {
   stands(stack, level.bite_after(eaten)) and stands(stack, level.belly(eaten + 1))
 }
 
+spec fn joint_holds_next(above: [Placed], under: Placed, level: Level, eaten: Size) -> Bool {
+  balances(above, level.bite_after(eaten), under) and balances(above, level.belly(eaten + 1), under)
+}
+
 // What falls in a miss is this whole tower, off the level's next turtle, with nothing in its mouth.
 spec fn is_miss_of(collapse: Collapse, tower: Tower, level: Level) -> Bool {
   size = tower.stack.size
@@ -99,16 +103,57 @@ fn Round.next_at(self, x: Int) -> Placed {
   Placed { turtle: @level.turtles[@tower.stack.size], x }
 }
 
+// Whether a joint would bear the next lettuce after this many, both bitten and swallowed.
+pub fn Round.bears_next(self, joint: Int, eaten: Size) -> Bool {
+  require 1 <= joint < @tower.stack.size
+  claim result == joint_holds_next(@tower.stack[..joint], @tower.stack[joint], @level, eaten)
+
+  (above, under) = (@tower.stack[..joint], @tower.stack[joint])
+  load_of(above, @level.bite_after(eaten)).rests_on(under)
+    and load_of(above, @level.belly(eaten + 1)).rests_on(under)
+}
+
+// How many of a banquet's lettuces in all this tower would bear, before one tipped it.
+pub fn Round.will_hold(self) -> Size {
+  claim @eaten <= result <= banquet_lettuces
+  claim every eaten in @eaten..result { holds_next(@tower.stack, @level, eaten) }
+  claim result == banquet_lettuces or not holds_next(@tower.stack, @level, result)
+
+  for eaten in @eaten..banquet_lettuces {
+    if highest_failure(@tower.stack, @level.bite_after(eaten)) is not none { return eaten }
+    if highest_failure(@tower.stack, @level.belly(eaten + 1)) is not none { return eaten }
+  }
+
+  banquet_lettuces
+}
+
+// How many lettuces in all a new joint has to bear, to be firm.
+pub fn Round.at_stake(self) -> Size {
+  if @level.is_banquet { @will_hold() } else { 1 }
+}
+
 // How the next turtle would take the tower, if its middle were at `x`.
 pub fn Round.footing(self, x: Int) -> Footing {
   require @outcome == :building
   spec under = Placed { turtle: @level.turtles[@tower.stack.size], x }
   claim (result == :off) == not balances(@tower.stack, @tower.swallowed, under)
   claim if result != :off {
+    (result == :firm)
+      == every eaten in @eaten..@at_stake() { joint_holds_next(@tower.stack, under, @level, eaten) }
+  }
+
+  claim if result != :off and not @level.is_banquet {
     (result == :firm) == balances(@tower.stack, @next_bite(), under)
   }
 
-  @tower.footing(@next_at(x), @next_bite())
+  next = @next_at(x)
+  if @tower.footing(next, @tower.swallowed) == :off { return :off }
+  for eaten in @eaten..@at_stake() {
+    if @tower.footing(next, @level.bite_after(eaten)) == :shaky { return :shaky }
+    if @tower.footing(next, @level.belly(eaten + 1)) == :shaky { return :shaky }
+  }
+
+  :firm
 }
 
 // Sets the tower on the next turtle, whose middle is at `x`.
@@ -139,6 +184,12 @@ pub fn Round.drop(edit self, x: Int) {
       == (stands(before, @next_bite()) and (old self).footing(x) != :shaky)
   }
 
+  // At a banquet, a shaky drop lowers what the tower will hold, and no other drop changes it.
+  claim if @level.is_banquet {
+    held = (old self).will_hold()
+    if (old self).footing(x) == :shaky { @will_hold() < held } else { @will_hold() == held }
+  }
+
   next = @next_at(x)
   var tower = @tower, eaten = @eaten
   outcome = if tower.set_on(next) is some(collapse) {
@@ -161,6 +212,13 @@ fn eat(edit tower: Tower, edit eaten: Size, level: Level) -> Outcome {
   }
 
   if tower.stack.size < level.turtles.size { :building } else { :short }
+}
+
+// No bite up to the number that was promised tips the tower, and none beyond it is ever eaten.
+pub proof fn will_hold_tells_the_truth(round: Round) {
+  require round.level.is_banquet
+  claim round.eaten <= round.will_hold() <= 18
+  claim if round.outcome is :overloaded(_) { round.eaten == round.will_hold() }
 }
 
 // A round can earn each of these stars, unless it's a banquet.
