@@ -1,10 +1,10 @@
 // A round as it unfolds in time. The rules settle a drop at once, and these phases act it out.
-import ./balance { load_of, no_load, stands }
+import ./balance { Load, highest_failure, load_of, stands }
 import ./garden { Lettuce }
-import ./level { Level }
+import ./level { Level, banquet_lettuces }
 import ./round { Round }
 import ./stroll { Step, Stroll }
-import ./tower { Collapse, Footing }
+import ./tower { Collapse, Footing, lean_of }
 import ./turtle { Placed }
 
 const ending_seconds = 1.3
@@ -15,7 +15,9 @@ pub type Phase =
   | carrying  // The new turtle walks on, until the balance point is back under the crane.
   | lifting
   | biting
-  | ending  // The tower falls or doesn't, and the player gets a moment to watch.
+  | swallowing
+  | serving  // The moon lets down a banquet's next lettuce, and the tower is carried on.
+  | ending   // The tower falls or doesn't, and the player gets a moment to watch.
   | over
 
 // How long a phase lasts, unless it waits for the player.
@@ -24,12 +26,14 @@ table duration(phase: Phase) -> F64? {
   :carrying    => 0.8
   :lifting     => 0.9
   :biting      => 0.7
+  :swallowing  => 0.3
+  :serving     => 0.5
   :ending      => ending_seconds
   else         => none
 }
 
-// How a drop went. `gain` is how much further the tower leans for it, and it was perfect if a
-// centimeter more would have been too much.
+// How a drop went. `gain` is how much further the tower leans for it, before any swallow. It was
+// perfect if a centimeter more would have been too much.
 pub data Landing { footing: Footing, gain: Int, is_perfect: Bool }
 
 pub type Play {
@@ -38,12 +42,23 @@ pub type Play {
   pub readonly phase: Phase = :strolling,
   pub readonly seconds: F64 = 0.0,  // Since the phase began.
   pub readonly landing: Landing? = none,
+  pub readonly eaten: Size = 0,  // How many of the round's swallows have been acted out.
 }
+  // The count never runs ahead of the round's, and catches up before the next drop or the end.
+  claim @eaten <= @round.eaten
+  claim if @phase is :strolling | :lifting | :ending | :over or @round.outcome is :missed(_) {
+    @eaten == @round.eaten
+  }
+  claim if @phase is not :ending | :over { @eaten < banquet_lettuces }
   // A turtle only strolls while the round can take another drop.
   claim if @phase is :strolling | :lifting { @round.outcome == :building }
-  // A tower that missed is never carried, only a win has a bite, and no round is cut short.
-  claim if @phase == :carrying { @round.outcome is not :missed(_) }
-  claim if @phase == :biting { @round.outcome is :fed | :overloaded(_) }
+  // A tower that missed is never carried, only a lettuce that's reached is bitten, only a
+  // banquet's is swallowed, and no round is cut short.
+  claim if @phase is :carrying | :serving { @round.outcome is not :missed(_) }
+  claim if @phase is :biting | :swallowing {
+    @eaten < @round.eaten or @round.outcome is :fed | :overloaded(_)
+  }
+  claim if @phase is :swallowing | :serving { @round.level.is_banquet }
   claim if @phase is :ending | :over { @round.outcome != :building }
   // Whatever is done to a play, its level and pace stay, and no earlier placement shifts.
   claim every method {
@@ -71,8 +86,8 @@ pub fn play_for(lettuce: Lettuce) -> Play {
 pub fn Play.progress(self) -> F64 { min(@seconds / (duration(@phase) else return 1.0), 1.0) }
 
 // Where a stack balances, in the tower's own measure. That's where the plumb line hangs.
-pub fn balance_point(stack: [Placed]) -> F64 {
-  load = load_of(stack, no_load)
+pub fn balance_point(stack: [Placed], extra: Load) -> F64 {
+  load = load_of(stack, extra)
   F64(load.moment) / F64(load.weight)
 }
 
@@ -81,9 +96,9 @@ pub fn Play.walker(self) -> Step { Stroll(@round.waiting()[0], @pace).step_at(@s
 // The whole number at which the walker would take the tower. It's rounded toward the plumb line,
 // so a flat that's drawn under the line is never judged a miss.
 fn Play.spot(self) -> Int {
-  claim is_fair(result, @walker().x, balance_point(@round.tower.stack))
+  claim is_fair(result, @walker().x, balance_point(@round.tower.stack, @round.tower.swallowed))
 
-  round_toward_line(@walker().x, balance_point(@round.tower.stack))
+  round_toward_line(@walker().x, balance_point(@round.tower.stack, @round.tower.swallowed))
 }
 
 fn round_toward_line(x: F64, line: F64) -> Int {
@@ -130,12 +145,21 @@ pub fn Play.press(edit self) {
   // What comes of it is what the bob warned of, and the note on the landing says so.
   claim if (old self).footing() is some(warning) {
     (@round.outcome is :missed(_)) == (warning == :off)
-      and stands(@round.tower.stack, @round.next_bite())
-        == (stands(old @round.tower.stack, @round.next_bite()) and warning != :shaky)
       and @landing?.footing == warning
-      and @landing?.gain == @round.tower.lean() - old @round.tower.lean()
+      and @landing?.gain
+        == lean_of(@round.tower.stack, old @round.tower.swallowed) - old @round.tower.lean()
       and @landing?.is_perfect
         == (warning == :firm and (old @round).footing((old self).spot() - 1) != :firm)
+  }
+
+  claim if (old self).footing() is some(warning) {
+    if @round.level.is_banquet {
+      held = (old @round).will_hold()
+      if warning == :shaky { @round.will_hold() < held } else { @round.will_hold() == held }
+    } else {
+      stands(@round.tower.stack, @round.next_bite())
+        == (stands(old @round.tower.stack, @round.next_bite()) and warning != :shaky)
+    }
   }
 
   if @phase != :strolling { return }
@@ -145,7 +169,8 @@ pub fn Play.press(edit self) {
   @phase = :dropping(from)
   @seconds = 0.0
   @round.drop(spot)
-  @landing = Landing { footing, gain: @round.tower.lean() - lean, is_perfect }
+  gain = lean_of(@round.tower.stack, @round.level.belly(@eaten)) - lean
+  @landing = Landing { footing, gain, is_perfect }
 }
 
 // Lets time pass, and returns true if that began a new phase.
@@ -160,9 +185,15 @@ pub fn Play.advance(edit self, seconds: F64) -> Bool {
   // A win never skips its bite.
   claim if result and @phase == :ending and @round.stars().has_reached { old @phase == :biting }
 
+  // The count goes up one at a time, and only by a bite and then a swallow.
+  claim @eaten == old @eaten or (result and old @phase == :swallowing and @eaten == old @eaten + 1)
+  claim if result and @phase == :swallowing { old @phase == :biting }
+
   @seconds += seconds
   if @seconds < (duration(@phase) else return false) { return false }
-  @phase = @next_phase()
+  next = @next_phase()
+  if @phase == :swallowing and @eaten < @round.eaten { @eaten += 1 }
+  @phase = next
   @seconds = 0.0
   true
 }
@@ -171,13 +202,28 @@ fn Play.next_phase(self) -> Phase {
   match (@phase, @round.outcome) {
     (:dropping(_), :missed(_)) => :ending
     (:dropping(_), _) => :carrying
-    (:carrying, :building) => :lifting
-    (:carrying, :short) => :ending
-    (:carrying, _) => :biting
+    (:carrying | :serving, _) if @gap() == 0 => :biting
+    (:carrying | :serving, :building) => :lifting
+    (:carrying | :serving, _) => :ending
     (:lifting, _) => :strolling
-    (:biting, _) => :ending
+    (:biting, _) => if @can_swallow() { :swallowing } else { :ending }
+    (:swallowing, _) if @eaten < @round.eaten and @eaten + 1 < banquet_lettuces => :serving
+    (:swallowing, _) => :ending
     else => :over
   }
+}
+
+// Whether the lettuce that's been bitten goes down. The tower may still fall once it has.
+fn Play.can_swallow(self) -> Bool {
+  @round.level.is_banquet
+    and (@eaten < @round.eaten
+      or @round.outcome == :fed
+      or highest_failure(@round.tower.stack, @round.next_bite()) is none)
+}
+
+// The way to the lettuce that's in sight, which the round may have eaten already.
+pub fn Play.gap(self) -> Int {
+  if @eaten < @round.eaten { 0 } else { @round.gap() }
 }
 
 // How long ago the round's ending began, or none if it hasn't.
@@ -189,14 +235,24 @@ pub fn Play.since_ending(self) -> F64? {
   }
 }
 
-// Whether the top turtle has the lettuce in its mouth yet.
+// Whether the top turtle has taken the lettuce off the moon's line yet.
 pub fn Play.has_bitten(self) -> Bool {
   // It's never handed a lettuce that it didn't reach, and has every one that it did, even in a
   // fall.
-  claim if result { @round.gap() == 0 }
-  claim if @phase is :biting | :ending | :over and @round.gap() == 0 { result }
+  spec has_reached = @eaten < @round.eaten or @round.gap() == 0
+  claim if result { has_reached }
+  claim if @phase is :biting | :swallowing | :ending | :over and has_reached { result }
 
-  @round.stars().has_reached and @phase is :biting | :ending | :over
+  @phase is :biting | :swallowing | :ending | :over and @gap() == 0
+}
+
+// How far a bitten lettuce has gone from the mouth to the middle, from 0 to 1.
+pub fn Play.gulp(self) -> F64 {
+  match @phase {
+    :swallowing => @progress()
+    :ending | :over if @can_swallow() => 1.0
+    else => 0.0
+  }
 }
 
 pub fn Play.collapse(self) -> Collapse? {

@@ -1,5 +1,8 @@
 import time { Date }
 import ./aims { is_time_to_press, plain_aims }
+import ./banquets {
+  clean_plate, press_at, runs_out, tips_at_the_eighth, tips_backward, banquet_after,
+}
 import ./garden
 import ./scene
 
@@ -161,4 +164,60 @@ test "wherever the line is drawn well over the stripes, the footing is shaky" {
   }
 
   expect later_drops_seen > 20
+}
+
+test "the first green frame each time cleans the plate, at 60 frames a second" {
+  var play = play_for(garden.banquet)
+  phases = play_out(edit play, [:firm])
+  expect play.eaten == 18 and play.round.outcome == :fed
+  expect [Phase.biting, :swallowing, :serving].map(
+    counted => phases.count(phase => phase == counted)
+  ) == [18, 18, 17]
+}
+
+test "each drop of the flawless banquet is perfect, and its gain is from before the swallow" {
+  var play = play_for(garden.banquet)
+  for place in clean_plate {
+    press_at(edit play, [place])
+    expect play.landing?.is_perfect == true
+  }
+
+  // The lean goes from 6 to 264 / 24, and then back to 264 / 25.
+  play = play_for(garden.banquet)
+  press_at(edit play, [-9, -16])
+  expect play.landing?.gain == 5 and play.round.tower.lean() == 10
+}
+
+// Each phase that's still to come, with the count as it begins.
+fn act_out(edit play: Play) -> List<(Phase, Int)> {
+  var acts = List<(Phase, Int)>()
+  while play.phase != :over {
+    if play.advance(frame) { acts.push((play.phase, play.eaten)) }
+  }
+
+  acts
+}
+
+test "the count goes up at each swallow, and not for the bite that tips the tower" {
+  var play = play_for(garden.banquet)
+  press_at(edit play, tips_at_the_eighth)
+  expect act_out(edit play) == [
+    (:carrying, 6), (:biting, 6), (:swallowing, 6), (:serving, 7), (:biting, 7), (:ending, 7),
+    (:over, 7),
+  ]
+  expect play.has_bitten() and play.gulp() == 0.0
+}
+
+test "the last turtle's bites are all acted out, and the next lettuce is left hanging" {
+  var play = play_for(garden.banquet)
+  press_at(edit play, runs_out)
+  expect play.eaten == 13 and play.gap() == 0
+  expect act_out(edit play).filter(act => act.0 == :serving).map(act => act.1) == [14, 15, 16]
+  expect not play.has_bitten() and play.gap() > 0
+}
+
+test "a tower that a swallow tips falls after that swallow, which isn't counted" {
+  var play = Play { round: banquet_after(tips_backward), pace: 1.0, phase: :carrying }
+  expect act_out(edit play) == [(:biting, 0), (:swallowing, 0), (:ending, 0), (:over, 0)]
+  expect play.gulp() == 1.0
 }

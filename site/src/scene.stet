@@ -1,5 +1,6 @@
 // Works out where everything is at one moment of a play. The views only draw what's here.
 import ./balance { load_of }
+import ./level { banquet_lettuces }
 import ./play { Play, balance_point }
 import ./pose { Pose, ease, leg_length, mix, on_foot, pile, standing_height }
 import ./round { Round }
@@ -9,9 +10,10 @@ import ./turtle { Placed, Turtle }
 
 pub data Scene {
   turtles: List<Pose>,  // All of the level's, in its order.
-  summit: F64,          // The height at which the top turtle's belly will next come to rest.
-  lettuce: F64,         // The moon keeps its lettuce level with the top turtle, as near as it can.
-  hook: F64,            // The height of the end of the crane's rope.
+  summit: F64,  // The height at which the top turtle's belly will next come to rest.
+  lettuce: F64,  // The moon keeps its lettuce level with the top turtle, as near as it can.
+  hook: F64,  // The height of the end of the crane's rope.
+  distance: F64,  // The lean that would reach the lettuce, wherever the moon has got to with it.
 }
 
 pub fn scene_of(play: Play) -> Scene {
@@ -20,18 +22,24 @@ pub fn scene_of(play: Play) -> Scene {
     :dropping(from) => dropping(play, from)
     :carrying => standing(play, ease(play.progress(), start: 0.2))
     :lifting => lifting(play)
-    :biting => standing(play, 1.0)
+    :biting | :swallowing => standing(play, 1.0)
+    :serving => serving(play)
     :ending | :over => ending(play)
   }
 
-  if play.since_ending() is none { show_strain(edit scene.turtles, play.round) }
+  if play.since_ending() is none { show_strain(edit scene.turtles, play) }
   if play.has_bitten() { scene.turtles[0].mood = :happy }
-  if play.round.outcome == :fed and play.has_bitten() {
+  if play.round.outcome == :fed and play.has_bitten() and play.eaten == play.round.eaten {
     for edit diner in scene.turtles { diner.mood = :happy }
   }
 
   scene
 }
+
+// How many lettuces came before the moon's latest. It has no more after a banquet's last.
+fn course(play: Play) -> Size { min(play.eaten, banquet_lettuces - 1) }
+
+fn distance_of(play: Play) -> F64 { F64(play.round.level.distance_after(course(play))) }
 
 // The height at which a tower hangs, while this turtle strolls under it.
 fn hanging_height(walker: Turtle) -> F64 { standing_height(walker) + 9.0 + 0.2 * F64(walker.size) }
@@ -61,8 +69,9 @@ fn strolling(play: Play) -> Scene {
   hook = hanging_height(waiting[0])
   var line = queue(waiting, play.pace)
   line[0] = on_foot(waiting[0], step.x, facing: step.facing)
-  turtles = pile(stack, balance_point(stack), hook) + line
-  Scene { lettuce: turtles[0].y, turtles, summit: summit_on(stack, waiting[0]), hook }
+  turtles = pile(stack, balance_point(stack, play.round.tower.swallowed), hook) + line
+  summit = summit_on(stack, waiting[0])
+  Scene { lettuce: turtles[0].y, turtles, summit, hook, distance: distance_of(play) }
 }
 
 // The stack that the latest drop made, whether or not it stood.
@@ -76,12 +85,13 @@ fn on_the_ground(play: Play, origin: F64) -> Scene {
   var turtles = pile(stack, origin, leg_length(stack[last].turtle)) + line[1..]
   turtles[last].is_on_foot = true
   (summit, hook) = (turtles[0].y, hanging_height(stack[last].turtle))
-  Scene { turtles, summit, lettuce: summit + hook - standing_height(stack[last].turtle), hook }
+  lettuce = summit + hook - standing_height(stack[last].turtle)
+  Scene { turtles, summit, lettuce, hook, distance: distance_of(play) }
 }
 
 fn origin_at_drop(play: Play) -> F64 {
   stack = landed(play)
-  balance_point(stack[..stack.size - 1])
+  balance_point(stack[..stack.size - 1], play.round.level.belly(play.eaten))
 }
 
 fn dropping(play: Play, from: Step) -> Scene {
@@ -95,12 +105,28 @@ fn dropping(play: Play, from: Step) -> Scene {
   scene
 }
 
-// The tower once it has been carried `part` of the way. It stops early if it gets to the lettuce.
+// The place that a tower is carried to, with this many eaten. It stops early if it gets to the
+// next.
+fn carried_to(round: Round, eaten: Size) -> F64 {
+  line = balance_point(round.tower.stack, round.level.belly(eaten))
+  max(line, -F64(round.level.distance_after(eaten)))
+}
+
+// The tower once it has been carried `part` of the way.
 fn standing(play: Play, part: F64) -> Scene {
-  round = play.round
-  carried_to = max(balance_point(round.tower.stack), -F64(round.level.distance))
-  var scene = on_the_ground(play, mix(origin_at_drop(play), carried_to, part))
+  origin = mix(origin_at_drop(play), carried_to(play.round, course(play)), part)
+  var scene = on_the_ground(play, origin)
   scene.lettuce = mix(scene.lettuce, scene.summit, part)
+  scene
+}
+
+// The moon moves along and lets down another lettuce, and the tower goes after it.
+fn serving(play: Play) -> Scene {
+  (round, part) = (play.round, ease(play.progress()))
+  origin = mix(carried_to(round, play.eaten - 1), carried_to(round, play.eaten), part)
+  var scene = on_the_ground(play, origin)
+  scene.distance -= F64(round.level.distance) * (1.0 - part)
+  scene.lettuce += 22.0 * (1.0 - part)
   scene
 }
 
@@ -111,10 +137,11 @@ fn lifting(play: Play) -> Scene {
   (raised, moved) = (ease(play.progress(), end: 0.6), ease(play.progress(), start: 0.15))
   hook = mix(before.turtles[stack.size - 1].y, hanging_height(waiting[0]), raised)
 
-  var turtles = pile(stack, balance_point(stack), hook) + queue(waiting, play.pace)
+  origin = balance_point(stack, play.round.tower.swallowed)
+  var turtles = pile(stack, origin, hook) + queue(waiting, play.pace)
   for i in stack.size..turtles.size { turtles[i].x = mix(before.turtles[i].x, turtles[i].x, moved) }
   summit = mix(before.summit, summit_on(stack, waiting[0]), ease(play.progress()))
-  Scene { lettuce: turtles[0].y, turtles, summit, hook }
+  Scene { lettuce: turtles[0].y, turtles, summit, hook, distance: distance_of(play) }
 }
 
 fn ending(play: Play) -> Scene {
@@ -136,18 +163,15 @@ fn ending(play: Play) -> Scene {
   scene
 }
 
-// A turtle whose joint won't bear the lettuce knows it.
-fn show_strain(edit turtles: [Pose], round: Round) {
-  stack = round.tower.stack
-  for joint in 1..stack.size {
-    if not load_of(stack[..joint], round.next_bite()).rests_on(stack[joint]) {
-      turtles[joint].mood = :nervous
-    }
+// A turtle whose joint won't bear the next lettuce knows it.
+fn show_strain(edit turtles: [Pose], play: Play) {
+  for joint in 1..play.round.tower.stack.size {
+    if not play.round.bears_next(joint, play.eaten) { turtles[joint].mood = :nervous }
   }
 }
 
 // How much of the front of the walker's flat is shaky. If it's negative, it's the back that is.
 pub fn shaky_length(round: Round) -> F64 {
   laden = load_of(round.tower.stack, round.next_bite())
-  F64(laden.moment) / F64(laden.weight) - balance_point(round.tower.stack)
+  F64(laden.moment) / F64(laden.weight) - balance_point(round.tower.stack, round.tower.swallowed)
 }

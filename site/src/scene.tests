@@ -16,6 +16,16 @@ test "the picture is as true for any mix of drops" (index: LettuceIndex, plan: A
   watch(garden.lettuces[index], plan)
 }
 
+test "it's as true at a banquet, for each plain plan" {
+  set_time_limit(120s)
+  for plan in plain_aims() { watch(garden.banquet, plan) }
+}
+
+test "it's as true at a banquet, for any mix of drops" (plan: Aims) {
+  set_time_limit(120s)
+  watch(garden.banquet, plan)
+}
+
 // Plays a round to its end, and checks the picture at every frame.
 fn watch(lettuce: Lettuce, plan: Aims) {
   var play = play_for(lettuce)
@@ -62,14 +72,44 @@ fn watch(lettuce: Lettuce, plan: Aims) {
       }
     }
 
-    // Until the end, a turtle sweats just if its own drop was shaky.
-    if since_ending is none and not (play.round.outcome is :missed(_)) {
+    // Until the end, a turtle under a single lettuce sweats just if its own drop was shaky.
+    if play.round.level.is_banquet {
+      if since_ending is none { check_diners(play) }
+    } else if since_ending is none and not (play.round.outcome is :missed(_)) {
       for i, warning in warnings {
         expect (drawn[i + 1].mood == :nervous) == (warning == :shaky)
       }
     }
 
     last = drawn
+  }
+}
+
+fn check_diners(play: Play) {
+  (scene, stack) = (scene_of(play), play.round.tower.stack)
+
+  // A turtle sweats just if the next lettuce would tip its joint, at the mouth or at the middle.
+  var weight: Int = play.eaten + 1, moment = 0
+  for i, placed in stack {
+    is_borne =
+      [15, 0].all(at => (moment + at - placed.x * weight).abs() <= placed.turtle.half_flat * weight)
+    expect (scene.turtles[i].mood == :nervous) == (i > 0 and not is_borne)
+    weight += placed.turtle.weight
+    moment += placed.turtle.weight * placed.x
+  }
+
+  // The tower hangs in balance with what it has swallowed, and bites each lettuce where it hangs.
+  top = scene.turtles[0].x
+  if play.phase is :strolling | :lifting {
+    turning = scene.turtles[..stack.size].sum(pose => pose.x * F64(pose.turtle.weight))
+    expect (turning + top * F64(play.eaten)).abs() < 0.001
+  }
+
+  if play.phase != :serving { expect scene.distance == 10.0 * F64(play.eaten + 1) }
+  expect if play.has_bitten() {
+    top.is_near(scene.distance, 0.001)
+  } else {
+    top < scene.distance + 0.001
   }
 }
 
@@ -102,7 +142,7 @@ test "at every place on every flat, the stripes are just where the rules say sha
   var round = Round(garden.lettuces[index].level())
   for part in parts {
     if round.outcome != :building { break }
-    (line, shaky) = (balance_point(round.tower.stack), shaky_length(round))
+    (line, shaky) = (balance_point(round.tower.stack, round.tower.swallowed), shaky_length(round))
     half_flat = round.waiting()[0].half_flat
     places =
       List.filled_by(2 * half_flat + 5, i => line.floor().to_int_clamped() - half_flat - 2 + i)
