@@ -134,7 +134,7 @@ test "wherever the line is drawn over the green, the footing is firm" {
       _ = play.advance(frame)
       footing = play.footing() else continue
       half_flat = F64(play.round.waiting()[0].half_flat)
-      green_ends = half_flat - scene.shaky_length(play.round)
+      green_ends = half_flat - scene.stripes_of(play.round).front
       if -half_flat < -play.walker().x < green_ends { expect footing == :firm }
 
       // By then the turtle has been to the edge and back.
@@ -151,7 +151,7 @@ test "wherever the line is drawn well over the stripes, the footing is shaky" {
       _ = play.advance(frame)
       footing = play.footing() else continue
       half_flat = F64(play.round.waiting()[0].half_flat)
-      green_ends = half_flat - scene.shaky_length(play.round)
+      green_ends = half_flat - scene.stripes_of(play.round).front
 
       // Rounding may give the player the first centimeter of the stripes.
       if green_ends + 1.0 < -play.walker().x < half_flat {

@@ -1,5 +1,4 @@
 // Works out where everything is at one moment of a play. The views only draw what's here.
-import ./balance { load_of }
 import ./level { banquet_lettuces }
 import ./play { Play, balance_point }
 import ./pose { Pose, ease, leg_length, mix, on_foot, pile, standing_height }
@@ -170,8 +169,20 @@ fn show_strain(edit turtles: [Pose], play: Play) {
   }
 }
 
-// How much of the front of the walker's flat is shaky. If it's negative, it's the back that is.
-pub fn shaky_length(round: Round) -> F64 {
-  laden = load_of(round.tower.stack, round.next_bite())
-  F64(laden.moment) / F64(laden.weight) - balance_point(round.tower.stack, round.tower.swallowed)
+// How much of each end of the walker's flat is shaky.
+pub data Stripes { front: F64 = 0.0, back: F64 = 0.0 }
+
+// Each is as far as any bite or swallow that's at stake would move the balance point its way.
+pub fn stripes_of(round: Round) -> Stripes {
+  (stack, level) = (round.tower.stack, round.level)
+  line = balance_point(stack, round.tower.swallowed)
+  var stripes = Stripes {}
+  for eaten in round.eaten..round.at_stake() {
+    for load in [level.bite_after(eaten), level.belly(eaten + 1)] {
+      shift = balance_point(stack, load) - line
+      stripes = Stripes { front: max(stripes.front, shift), back: max(stripes.back, -shift) }
+    }
+  }
+
+  stripes
 }

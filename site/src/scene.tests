@@ -130,25 +130,34 @@ test "a hanging tower's balance point is drawn on the plumb line" {
 
 test "the shaky end of a flat is as long as the lettuce would move the balance point" {
   // A lettuce of 4, held 15 ahead of a turtle of 4, moves it by 7.5.
-  expect shaky_length(Round(garden.lettuces[5].level())) == 7.5
-  expect shaky_length(Round(garden.lettuces[0].level())) == 0.0
+  expect stripes_of(Round(garden.lettuces[5].level())) == Stripes { front: 7.5 }
+  expect stripes_of(Round(garden.lettuces[0].level())) == Stripes {}
 }
 
-// Each of `parts` says how far along the flat a drop is, from 0 at the front to 255 at the back.
 test "at every place on every flat, the stripes are just where the rules say shaky" (
   index: LettuceIndex,
   parts: [u8; 11],
 ) {
-  var round = Round(garden.lettuces[index].level())
+  check_stripes(garden.lettuces[index], parts)
+}
+
+test "they're just there at a banquet too" (parts: [u8; 14]) {
+  check_stripes(garden.banquet, parts)
+  check_stripes(garden.banquet, parts.map(part => part / 4))
+}
+
+// Each of `parts` says how far along the flat a drop is, from 0 at the front to 255 at the back.
+fn check_stripes(lettuce: Lettuce, parts: [u8]) {
+  var round = Round(lettuce.level())
   for part in parts {
     if round.outcome != :building { break }
-    (line, shaky) = (balance_point(round.tower.stack, round.tower.swallowed), shaky_length(round))
+    (line, stripes) = (balance_point(round.tower.stack, round.tower.swallowed), stripes_of(round))
     half_flat = round.waiting()[0].half_flat
     places =
       List.filled_by(2 * half_flat + 5, i => line.floor().to_int_clamped() - half_flat - 2 + i)
     for x in places {
       (ahead, reach) = (line - F64(x), F64(half_flat))
-      is_striped = ahead > reach - shaky + 1e-9 or ahead < -reach - shaky - 1e-9
+      is_striped = ahead > reach - stripes.front + 1e-9 or ahead < -reach + stripes.back - 1e-9
       expect round.footing(x)
         == if ahead.abs() > reach { :off } else if is_striped { :shaky } else { :firm }
     }
@@ -162,5 +171,14 @@ test "the stripes move to the back of the flat once the tower leans away from th
   // These turtles weigh 4, 8 and 14, so they balance at 16.08. A lettuce of 1 at 15 makes it 16.04.
   var round = Round(garden.lettuces[1].level())
   for x in [12, 23] { round.drop(x) }
-  expect shaky_length(round).is_near(433.0 / 27.0 - 418.0 / 26.0, 1e-9)
+  expect stripes_of(round).back.is_near(418.0 / 26.0 - 433.0 / 27.0, 1e-9)
+  expect stripes_of(round).front == 0.0
+}
+
+test "at a banquet, the first bite may stripe the front of a flat and the last swallow its back" {
+  // Turtles of 4 and 8, at 0 and 6, balance at 4.
+  var round = Round(garden.banquet.level())
+  round.drop(6)
+  expect stripes_of(round).front.is_near((48.0 + 15.0) / 13.0 - 4.0, 1e-9)
+  expect stripes_of(round).back.is_near(4.0 - 48.0 / 30.0, 1e-9)
 }

@@ -4,7 +4,7 @@ import ./game
 import ./land { Land }
 import ./lettuce_art { LettuceArt, lettuce_radius }
 import ./pose { Pose, shell_height }
-import ./scene { Scene, scene_of, shaky_length }
+import ./scene { Scene, Stripes, scene_of, stripes_of }
 import ./sky { Crane, Moon }
 import ./tower { Footing }
 import ./tumble { pivot_of }
@@ -37,7 +37,7 @@ pub view Stage() {
       for i in reverse 0..@moment.turtles.size {
         <TurtleArt pose={@moment.turtles[i]}>
           if i == walker and game.current.phase == :strolling {
-            <Target walker={@moment.turtles[i]} shaky={shaky_length(round)}/>
+            <Target walker={@moment.turtles[i]} stripes={stripes_of(round)}/>
           }
           if i == 0 and game.current.has_bitten() { <Mouthful/> }
         </TurtleArt>
@@ -86,20 +86,24 @@ view Reactions() {
   }
 }
 
-// Lights up the walker's flat, with stripes over the end that wouldn't bear the lettuce.
-view Target(walker: Pose, shaky: F64) {
+// Lights up the walker's flat, with stripes over any end that's shaky.
+view Target(walker: Pose, stripes: Stripes) {
   half_flat = F64(walker.turtle.half_flat)
-  length = min(shaky.abs(), 2.0 * half_flat)
-  start = if shaky > 0.0 { half_flat - length } else { -half_flat }
+  (front, back) = (min(stripes.front, 2.0 * half_flat), min(stripes.back, 2.0 * half_flat))
   depth = 1.0 + 0.07 * F64(walker.turtle.size)
 
   <g transform="scale({10.0 / F64(walker.turtle.size)}) translate(0 {-shell_height(walker.turtle)})">
     <rect class="firm-part" x={-half_flat} width={2.0 * half_flat} height={depth}/>
-    if length > 0.0 {
-      <rect class="shaky-part" x={start} width={length} height={depth}/>
-      <path class="stripes" d="M{start} {depth / 2.0}h{length}" stroke-width={depth}/>
-    }
+    <ShakyPart start={half_flat - front} length={front} depth={depth}/>
+    <ShakyPart start={-half_flat} length={back} depth={depth}/>
   </g>
+}
+
+view ShakyPart(start: F64, length: F64, depth: F64) {
+  if length > 0.0 {
+    <rect class="shaky-part" x={start} width={length} height={depth}/>
+    <path class="stripes" d="M{start} {depth / 2.0}h{length}" stroke-width={depth}/>
+  }
 }
 
 view PlumbLine(scene: Scene, walker: Pose, footing: Footing) {
