@@ -24,10 +24,11 @@ footer {
 }
 .left { text-align: end }
 .gap { color: var(--firm); font-weight: 700 }
+.tally { display: flex; gap: 1.5rem; font-size: 0.95rem; font-weight: 700; font-variant-numeric: tabular-nums; line-height: 1 }
 
 @media (max-height: 480px) {
   footer { gap: 0.1rem; padding-bottom: 0.4rem }
-  .advice, .gauge { font-size: 0.85rem }
+  .advice, .gauge, .tally { font-size: 0.85rem }
 }
 
 progress { appearance: none; width: 100%; height: 0.6rem; border: 0; border-radius: 1rem; overflow: hidden; background: #ffffff2e }

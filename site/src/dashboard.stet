@@ -1,9 +1,9 @@
-// The bar along the bottom: advice, the way still to go, and the turtles that are left.
+// The bar along the bottom: advice, the way still to go, the turtles that are left, and any tally.
 import ./game
 import ./words
 
 pub view Dashboard() {
-  live gap = game.current.round.gap()
+  live gap = game.current.gap()
   live distance = game.current.round.level.distance
   live turtles_left = game.current.round.waiting().size
   live advice: Text = words.advice(game.current, game.lettuce.note)
@@ -21,5 +21,16 @@ pub view Dashboard() {
         if @gap > 0 { "{@gap} cm to go" } else { "Reached!" }
       </span>
     </div>
+    if game.current.round.level.is_banquet { <Tally/> }
   </footer>
+}
+
+view Tally() {
+  live eaten = game.current.eaten
+  live will_hold = game.current.round.will_hold()
+
+  <div class="tally">
+    <span class="eaten">"{@eaten} eaten"</span>
+    <span class="will-hold">"Will hold {@will_hold}"</span>
+  </div>
 }

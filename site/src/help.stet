@@ -33,6 +33,13 @@ pub view Help(on.close) {
       "You get a star for reaching the lettuce, one for staying up with it, and one for having a "
       "turtle to spare. There's no clock, so let a turtle come round again if you like."
     </p>
+    <p>
+      <b>"At the banquet, "</b>
+      "one tower eats up to 18 lettuces, one at every 10 cm. Each weighs at the top turtle's mouth, "
+      "and then at its middle for good. “Will hold” is how many the tower can bear in all. A drop on "
+      "the green keeps that number, and one on the stripes lowers it. There are no stars, and your "
+      "score is the number eaten."
+    </p>
     <shortcuts.Sheet commands={keys.commands} class="wide-only"/>
   </Panel>
 }

@@ -11,8 +11,8 @@
 }
 .dish:hover, .dish[aria-current="true"] { background: #ffffff21 }
 
-/* The daily salad stands apart from the garden. */
-.dish:last-child { margin-top: 0.7rem }
+/* The daily salad and the banquet stand apart from the garden. */
+.dish:nth-last-child(2) { margin-top: 0.7rem }
 
 .head { width: 2.8rem; height: 2.8rem }
 .about { display: grid }

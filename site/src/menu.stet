@@ -3,6 +3,7 @@ import icons { Icon }
 import ./game
 import ./garden { Lettuce }
 import ./lettuce_art { LettuceArt }
+import ./level { banquet_lettuces }
 import ./panel { Panel }
 
 pub view Menu(on.choose: Lettuce, on.close) {
@@ -10,7 +11,7 @@ pub view Menu(on.choose: Lettuce, on.close) {
 
   <Panel title="Choose a lettuce" on.close={on.close()}>
     <div class="dishes">
-      for lettuce in garden.lettuces + [@salad] {
+      for lettuce in garden.lettuces + [@salad, garden.banquet] {
         <Dish lettuce={lettuce} on.choose={on.choose(lettuce)}/>
       }
     </div>
@@ -31,12 +32,20 @@ view Dish(lettuce: Lettuce, on.choose) {
     <svg class="head" viewBox="-8 -8 16 16" aria-hidden="true"><LettuceArt hue={lettuce.hue}/></svg>
     <span class="about">
       <strong>{lettuce.name}</strong>
-      <small>"{level.distance} cm, weighs {lettuce.weight}"</small>
+      <small>
+        if level.is_banquet {
+          "One tower, {banquet_lettuces} lettuces"
+        } else {
+          "{level.distance} cm, weighs {lettuce.weight}"
+        }
+      </small>
     </span>
-    <span class="stars" role="img" aria-label="{best} of 3 stars">
-      for i in 0..3 {
-        <span class.won={i < best}><Icon name={icons.star} class="star"/></span>
-      }
-    </span>
+    if not level.is_banquet {
+      <span class="stars" role="img" aria-label="{best} of 3 stars">
+        for i in 0..3 {
+          <span class.won={i < best}><Icon name={icons.star} class="star"/></span>
+        }
+      </span>
+    }
   </button>
 }

@@ -26,6 +26,28 @@ pub fn drop_when(tab: BrowserTab, footing: Str) {
   tab.press("space")
 }
 
+// Waits until a drop and all of its bites have been acted out.
+pub fn wait_for_turn(tab: BrowserTab) {
+  tab.set_frame_rate(20)
+  expect becomes_true(20s, () => tab.count(css(".plumb, .result")) == 1)
+}
+
+// Drops the tower when the walker's middle is at this place, measured from the top turtle's.
+pub fn drop_at(tab: BrowserTab, place: Int) {
+  wait_for_turn(tab)
+  x = place_of(tab, 0).0 + F64(place)
+  walker = ".turtle:has(.firm-part)"
+  expect becomes_true(10s, () => place_by_selector(tab, walker).0 > x - 8.0)
+  tab.set_frame_rate(60)
+  expect becomes_true(1s, () => place_by_selector(tab, walker).0 > x - 1.0)
+  tab.press("space")
+}
+
+pub fn play_at(tab: BrowserTab, places: [Int]) {
+  for place in places { drop_at(tab, place) }
+  wait_for_turn(tab)
+}
+
 // Waits for the round to end, and returns the title and the sentence on its card.
 pub fn read_result(tab: BrowserTab) -> List<Text> {
   wait(3200ms)

@@ -7,6 +7,7 @@ import ./words
 pub view Result() {
   verdict = words.verdict(game.current.round) else return
   stars = game.current.round.stars()
+  is_banquet = game.current.round.level.is_banquet
 
   <section class="result" aria-labelledby="verdict">
     <h2 id="verdict">{verdict.title}</h2>
@@ -19,7 +20,9 @@ pub view Result() {
       </ul>
     }
     <div class="row">
-      if stars.has_reached {
+      if is_banquet {
+        <CarryOn on.click={game.restart()}>"Play again"</CarryOn>
+      } else if stars.has_reached {
         <button class="again" on.click={game.restart()}>"Play again"</button>
         if game.lettuce.next() is some(next) {
           <CarryOn on.click={game.start(next)}>"Next: {next.name}"</CarryOn>
@@ -30,7 +33,7 @@ pub view Result() {
         <CarryOn on.click={game.restart()}>"Try again"</CarryOn>
       }
     </div>
-    if stars.has_reached {
+    if is_banquet or stars.has_reached {
       <button class="ghost small" on.click={await copy_result()}>
         <Icon name={icons.copy_icon}/>
         "Copy my result"

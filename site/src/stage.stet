@@ -3,7 +3,7 @@ import ./cheers { Crack, LandingNote, Shreds }
 import ./game
 import ./land { Land }
 import ./lettuce_art { LettuceArt, lettuce_radius }
-import ./pose { Pose, shell_height }
+import ./pose { Pose, mix, shell_height }
 import ./scene { Scene, Stripes, scene_of, stripes_of }
 import ./sky { Crane, Moon }
 import ./tower { Footing }
@@ -18,8 +18,8 @@ live sky_scale = 0.85 + @moment.summit / 320.0
 
 // The part of the world that has to be in sight. It grows with the tower, and a window of another
 // shape shows more around it.
-fn view_box(summit: F64, distance: Int) -> Text {
-  (left, right) = (-46.0 - 0.3 * summit, F64(distance) + 34.0 + 0.04 * summit)
+fn view_box(summit: F64, distance: F64) -> Text {
+  (left, right) = (-46.0 - 0.3 * summit, distance + 34.0 + 0.04 * summit)
   (top, bottom) = (70.0 + 1.15 * summit, 30.0 + 0.06 * summit)
   "{left} {-top} {right - left} {top + bottom}"
 }
@@ -28,7 +28,7 @@ pub view Stage() {
   round = game.current.round
   walker = round.tower.stack.size
 
-  <svg class="stage" viewBox={view_box(@moment.summit, round.level.distance)} aria-hidden="true">
+  <svg class="stage" viewBox={view_box(@moment.summit, @moment.distance)} aria-hidden="true">
     <Land/>
     <Crane y={-@overhead} scale={@sky_scale} hook={-@moment.hook}/>
     <Angler/>
@@ -39,7 +39,7 @@ pub view Stage() {
           if i == walker and game.current.phase == :strolling {
             <Target walker={@moment.turtles[i]} stripes={stripes_of(round)}/>
           }
-          if i == 0 and game.current.has_bitten() { <Mouthful/> }
+          if i == 0 and game.current.has_bitten() and game.current.gulp() < 1.0 { <Mouthful/> }
         </TurtleArt>
       }
     </g>
@@ -53,7 +53,7 @@ pub view Stage() {
 // The moon, its line, and the lettuce until that's bitten off.
 view Angler() {
   level = game.current.round.level
-  x = F64(level.distance + level.turtles[0].mouth()) + lettuce_radius
+  x = @moment.distance + F64(level.turtles[0].mouth()) + lettuce_radius
   y = -@moment.lettuce - 3.0
 
   <Moon x={x} y={-@overhead - 2.0} scale={@sky_scale}/>
@@ -66,18 +66,22 @@ view Angler() {
   }
 }
 
+// It dwindles as it's swallowed, and is gone before it could cover the turtle's weight.
 view Mouthful() {
   top = game.current.round.level.turtles[0]
+  gulp = game.current.gulp()
+  x = mix(F64(top.mouth()) + lettuce_radius, F64(top.size), gulp)
 
-  <g transform="scale({10.0 / F64(top.size)}) translate({F64(top.mouth()) + lettuce_radius} -3)">
+  <g transform="scale({10.0 / F64(top.size)}) translate({x} -3) scale({1.0 - gulp})">
     <g class="mouthful"><LettuceArt hue={game.lettuce.hue}/></g>
   </g>
 }
 
 view Reactions() {
   play = game.current
+  is_dining = play.round.level.is_banquet and play.phase is :biting | :swallowing | :serving
 
-  if play.phase is :carrying | :lifting and play.landing is some(landing) {
+  if (is_dining or play.phase is :carrying | :lifting) and play.landing is some(landing) {
     <LandingNote landing={landing} scale={@sky_scale}/>
   }
   if play.since_ending() is not none and play.collapse() is some(collapse) {

@@ -1,23 +1,39 @@
 // What the page says about a play.
 import ./balance { highest_failure }
 import ./garden { Lettuce }
+import ./level { banquet_lettuces }
 import ./play { Play }
 import ./round { Round }
+import ./tower { Collapse }
 import ./tumble { overshoot }
+
+const sweating = "Someone's sweating. If this tower gets to the lettuce, it won't hold it."
+const last_turtle = "This is the last turtle."
 
 // One line of advice, which teaches the game over the first drops.
 pub fn advice(play: Play, note: Str) -> Str {
   round = play.round
   if round.outcome != :building { return "" }
-  if highest_failure(round.tower.stack, round.next_bite()) is not none {
-    return "Someone's sweating. If this tower gets to the lettuce, it won't hold it."
-  }
+  if round.level.is_banquet { return banquet_advice(play, note) }
+  if highest_failure(round.tower.stack, round.next_bite()) is not none { return sweating }
 
   match (round.tower.stack.size, round.next_bite().weight > 0) {
     (1, false) => "Tap or press Space when the plumb line is over the flat of the shell."
     (1, true) => "The stripes will bear the tower, but not the lettuce too. Aim just behind them."
     (2 | 3, false) => "The nearer the front tip of the flat, the further the tower leans."
-    _ if round.waiting().size == 1 => "This is the last turtle."
+    _ if round.waiting().size == 1 => last_turtle
+    else => note
+  }
+}
+
+fn banquet_advice(play: Play, note: Str) -> Str {
+  if play.round.will_hold() == play.eaten { return sweating }
+
+  match play.round.tower.stack.size {
+    1 => "One tower has to bear all 18 lettuces. Drop just behind the stripes."
+    2 => "There's a lettuce every 10 cm, and each one that's swallowed weighs on the tower."
+    3 => "The green keeps the number that this tower will hold, and the stripes lower it."
+    _ if play.round.waiting().size == 1 => last_turtle
     else => note
   }
 }
@@ -25,36 +41,53 @@ pub fn advice(play: Play, note: Str) -> Str {
 pub data Verdict { title: Text, detail: Text }
 
 pub fn verdict(round: Round) -> Verdict? {
-  match round.outcome {
-    :building => none
+  (title, detail) = match round.outcome {
+    :building => return none
     :missed(collapse) => {
       miss = overshoot(collapse).abs().ceil().to_int_clamped()
-      Verdict { title: "Turtles overboard!", detail: "The tower missed the flat by {miss} cm." }
+      ("Turtles overboard!", "The tower missed the flat by {miss} cm.")
     }
-    :short => Verdict {
-      title: "Out of turtles",
-      detail: "The lettuce is still {round.gap()} cm away. Drop nearer the front of each flat.",
-    }
-    :overloaded(collapse) => {
-      weight = collapse.stack[collapse.joint].turtle.weight.with_commas()
-      Verdict {
-        title: "One bite too many",
-        detail: "You got the lettuce, but it tipped the tower off the turtle that weighs {weight}.",
-      }
-    }
-    :fed => Verdict {
-      title: "Lunch is served!",
-      detail: "A tower of {round.tower.stack.size} turtles leaned out {round.level.distance} cm.",
-    }
+    :short => (
+      "Out of turtles",
+      "The lettuce is still {round.gap()} cm away. Drop nearer the front of each flat.",
+    )
+    :overloaded(collapse) =>
+      ("One bite too many", "You got the lettuce, but it {tipped(collapse)}.")
+    :fed => (
+      if round.level.is_banquet { "A clean plate!" } else { "Lunch is served!" },
+      "A tower of {round.tower.stack.size} turtles leaned out {round.level.distance} cm.",
+    )
+  }
+
+  Verdict { title, detail: if round.level.is_banquet { banquet_detail(round) } else { detail } }
+}
+
+fn banquet_detail(round: Round) -> Text {
+  score = "You ate {round.eaten} of {banquet_lettuces} lettuces."
+  if round.outcome is :overloaded(collapse) {
+    "{score} The last bite {tipped(collapse)}."
+  } else {
+    score
   }
 }
 
-// A win, in a form to paste to a friend.
+fn tipped(collapse: Collapse) -> Text {
+  weight = collapse.stack[collapse.joint].turtle.weight
+  "tipped the tower off the turtle that weighs {weight.with_commas()}"
+}
+
+// A win or a banquet's score, in a form to paste to a friend.
 pub fn boast(lettuce: Lettuce, round: Round) -> Text {
   day = if lettuce.date is some(date) { " of {date}" } else { "" }
   stars = round.stars().count()
+  score = if round.level.is_banquet {
+    "{round.eaten} of {banquet_lettuces}"
+  } else {
+    "★".repeat(stars) + "☆".repeat(3 - stars)
+  }
+
   """
     Turtles from Below: {lettuce.name}{day}
-    {"🐢".repeat(round.tower.stack.size)}🥬 {"★".repeat(stars)}{"☆".repeat(3 - stars)}
+    {"🐢".repeat(round.tower.stack.size)}🥬 {score}
     """
 }
