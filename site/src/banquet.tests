@@ -1,15 +1,11 @@
 // The banquet, as the page shows it.
 import test_tabs { BrowserTab, becomes_true, css }
 import ./banquets { clean_plate, misses_after_one, runs_out, tips_at_the_eighth, tips_at_the_first }
-import ./player { choose, drop_at, open_game, place_by_selector, place_of, play_at, wait_for_turn }
+import ./player {
+  choose, drop_at, open_banquet, open_game, place_by_selector, place_of, play_at, wait_for_turn,
+}
 
 with test_tabs
-
-fn open_banquet() -> BrowserTab {
-  tab = open_game()
-  choose(tab, "Banquet")
-  tab
-}
 
 fn dashboard(tab: BrowserTab) -> List<Text> { tab.texts(css("footer span")) }
 
@@ -55,7 +51,11 @@ test "fourteen perfect drops clean the plate" {
   }
 
   expect card(tab) == ["A clean plate!", "You ate 18 of 18 lettuces."]
+  expect tab.is_visible("A new best!") and tab.stored(:local, "records") is none
   expect tab.count(css(".mouthful, .result .star")) == 0
+  tab.reload()
+  tab.press("l")
+  expect tab.is_visible("Best: 18 of 18")
 }
 
 test "a drop on the stripes says how many the tower will hold, and the next one tips it" {
@@ -93,6 +93,7 @@ test "a tower that will hold nothing sweats at once, and scores 0" {
     "You ate 0 of 18 lettuces. The last bite tipped the tower off the turtle that weighs 8.",
   ]
   expect tab.texts(css(".result button")) == ["Play again", "Copy my result"]
+  expect not tab.is_visible("A new best!")
 }
 
 test "the bob warns of a miss that's due to a swallowed lettuce" {

@@ -3,6 +3,7 @@
 import locale
 import storage
 import widgets/toasts
+import ./best { Best }
 import ./garden { Lettuce }
 import ./play { play_for }
 import ./records { Records }
@@ -12,9 +13,14 @@ import ./sound
 const longest_frame = 50.0
 
 live saved = storage.slot("records", Records())
+live saved_best = storage.slot("banquet", Best())
+pub live best_score: Int = @saved_best.value.eaten
 
 pub var lettuce: Lettuce = @saved.value.first_unreached() else todays_salad()
 pub var current = play_for(@lettuce)
+
+var best_before_round = @best_score
+pub live is_new_best = @current.round.eaten > @best_before_round
 
 // The game stands still while a dialog is open.
 pub type Dialog = menu | help
@@ -31,14 +37,19 @@ task keep_time {
   }
 }
 
-// Stars are saved at the press that wins them, so they're safe if the player leaves before the
-// bite.
+// Stars and scores are saved at the press that earns them, so they're safe if the player leaves
+// before the bite.
 pub fn press() {
   sound.wake()
   @current.press()
   if @current.round.stars().count() > best_stars(@lettuce) {
     (id, round) = (copy @lettuce.id, copy @current.round)
     @saved.change(it => it.add(id, round))
+  }
+
+  if @current.round.eaten > @best_score {
+    round = copy @current.round
+    @saved_best.change(it => it.add(round))
   }
 }
 
@@ -51,6 +62,7 @@ pub fn start(chosen: Lettuce) {
 
   @lettuce = if chosen.date is none { chosen } else { todays_salad() }
   @current = play_for(@lettuce)
+  @best_before_round = @best_score
   close_dialog()
 }
 

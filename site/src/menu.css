@@ -19,3 +19,4 @@
 small { color: #c5bde6; font-size: 0.82rem }
 .stars { display: flex; gap: 0.15rem; color: #8a82b5 }
 .won .star { color: var(--shaky); fill: currentColor }
+.best { font-size: 0.82rem; font-weight: 700 }

@@ -34,13 +34,17 @@ view Dish(lettuce: Lettuce, on.choose) {
       <strong>{lettuce.name}</strong>
       <small>
         if level.is_banquet {
-          "One tower, {banquet_lettuces} lettuces"
+          "{banquet_lettuces} lettuces"
         } else {
           "{level.distance} cm, weighs {lettuce.weight}"
         }
       </small>
     </span>
-    if not level.is_banquet {
+    if level.is_banquet {
+      <span class="best">
+        if game.best_score > 0 { "Best: {game.best_score} of {banquet_lettuces}" } else { "No best yet" }
+      </span>
+    } else {
       <span class="stars" role="img" aria-label="{best} of 3 stars">
         for i in 0..3 {
           <span class.won={i < best}><Icon name={icons.star} class="star"/></span>

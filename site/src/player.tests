@@ -70,6 +70,12 @@ pub fn choose(tab: BrowserTab, name: Str) {
   tab.click(css(".dish strong", text: name))
 }
 
+pub fn open_banquet() -> BrowserTab {
+  tab = open_game()
+  choose(tab, "Banquet")
+  tab
+}
+
 // The stars that the menu shows for each lettuce, with the salad's last.
 pub fn stars_shown(tab: BrowserTab) -> List<Int> {
   tab.click(css(".chooser"))

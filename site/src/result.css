@@ -20,6 +20,7 @@
 
 h2 { margin: 0; font-size: clamp(1.3rem, 4vh, 1.8rem) }
 p { margin: 0; color: #d8d1f2; text-wrap: balance }
+#new-best { color: var(--shaky); font-weight: 700 }
 .row { justify-content: center }
 .again { background: #ffffff1f }
 .ghost { justify-self: center }

@@ -12,6 +12,7 @@ pub view Result() {
   <section class="result" aria-labelledby="verdict">
     <h2 id="verdict">{verdict.title}</h2>
     <p id="detail">{verdict.detail}</p>
+    if game.is_new_best { <p id="new-best">"A new best!"</p> }
     if stars.has_reached {
       <ul>
         <Goal label="Reach the lettuce" is_won={stars.has_reached}/>
@@ -52,7 +53,9 @@ fn copy_result() {
 
 // This has the focus, so a game can be played with Space alone.
 view CarryOn(children: view(), ...button) {
-  <button id="carry-on" class="primary" autofocus aria-describedby="verdict detail" ...>
+  summary: HtmlName = if game.is_new_best { "verdict detail new-best" } else { "verdict detail" }
+
+  <button id="carry-on" class="primary" autofocus aria-describedby={summary} ...>
     children()
   </button>
 }

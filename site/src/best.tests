@@ -1,0 +1,67 @@
+import test_tabs { BrowserTab, css }
+import ./banquets { misses_after_one, tips_at_the_first }
+import ./player { choose, drop_at, open_banquet, open_game, play_at, stars_shown }
+
+with test_tabs
+
+fn best_shown(tab: BrowserTab) -> Text {
+  tab.click(css(".chooser"))
+  shown = tab.texts(css(".best"))[0]
+  tab.click("Close")
+  shown
+}
+
+test "a score is a new best once, and not when it's only matched" {
+  set_time_limit(120s)
+  tab = open_banquet()
+  expect best_shown(tab) == "No best yet"
+  for is_new in [true, false] {
+    play_at(tab, misses_after_one)
+    expect tab.is_visible("A new best!") == is_new
+    expect best_shown(tab) == "Best: 1 of 18"
+    tab.click("Play again")
+  }
+}
+
+test "a best is saved before its bite, and later rounds leave it and the stars alone" {
+  set_time_limit(120s)
+  stars = `{"stars":{"little-gem":3}}`
+  tab = open_game()
+  tab.store(:local, "records", stars)
+  tab.reload()
+  choose(tab, "Banquet")
+  for place in [-9, -17] { drop_at(tab, place) }
+  expect tab.is_visible("0 eaten")
+  tab.reload()
+  expect tab.texts(css(".chooser")) == ["Butterhead"]
+  expect stars_shown(tab) == [3, 0, 0, 0, 0, 0, 0] and best_shown(tab) == "Best: 1 of 18"
+
+  for places in [tips_at_the_first.list(), misses_after_one.list()] {
+    choose(tab, "Banquet")
+    play_at(tab, places)
+    expect tab.is_visible("Play again") and not tab.is_visible("A new best!")
+    expect stars_shown(tab) == [3, 0, 0, 0, 0, 0, 0] and best_shown(tab) == "Best: 1 of 18"
+  }
+
+  expect tab.stored(:local, "records") == stars
+}
+
+test "a score doesn't lower a best that another tab saved meanwhile" {
+  tab = open_banquet()
+  drop_at(tab, -9)
+  tab.store(:local, "banquet", `{"eaten":12}`, is_heard: each(false, true))
+  drop_at(tab, -17)
+  expect tab.stored(:local, "banquet") == `{"eaten":12}` and best_shown(tab) == "Best: 12 of 18"
+}
+
+test "a best that can't be read counts as none, and saving one leaves even unreadable stars alone" {
+  unread = `{"stars": {"little-gem": 9}}`
+  tab = open_game()
+  tab.store(:local, "records", unread)
+  tab.store(:local, "banquet", `{"eaten":19}`)
+  tab.reload()
+  expect best_shown(tab) == "No best yet"
+  choose(tab, "Banquet")
+  for place in [-9, -17] { drop_at(tab, place) }
+  expect best_shown(tab) == "Best: 1 of 18" and tab.stored(:local, "records") == unread
+}
