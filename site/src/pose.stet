@@ -13,6 +13,7 @@ pub data Pose {
   facing: F64 = 1.0,
   mood: Mood = :calm,
   is_on_foot: Bool = false,
+  tuck: F64 = 0.0,  // How far its legs are drawn in, from 0 to 1.
   parachute: F64 = 0.0,  // How far it has opened, from 0 to 1.
 }
 
@@ -37,7 +38,8 @@ pub fn on_foot(turtle: Turtle, x: F64, facing: F64 = 1.0) -> Pose {
 pub fn pile(stack: [Placed], origin: F64, base: F64) -> List<Pose> {
   var poses = List<Pose>(), y = base
   for placed in reverse stack {
-    poses.push(Pose { turtle: placed.turtle, x: F64(placed.x) - origin, y })
+    tuck = if poses.is_empty() { 0.0 } else { 1.0 }
+    poses.push(Pose { turtle: placed.turtle, x: F64(placed.x) - origin, y, tuck })
     y += shell_height(placed.turtle)
   }
 

@@ -98,6 +98,7 @@ fn dropping(play: Play, from: Step) -> Scene {
   (last, part) = (landed(play).size - 1, play.progress())
   left_to_fall = (scene.hook - scene.turtles[last - 1].y) * (1.0 - part * part)
   for i in 0..last { scene.turtles[i].y += left_to_fall }
+  scene.turtles[last - 1].tuck = part
   edit walker = scene.turtles[last]
   walker.x = mix(from.x, walker.x, part)
   walker.facing = mix(from.facing, 1.0, part)

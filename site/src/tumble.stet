@@ -58,6 +58,7 @@ fn fly(edit faller: Pose, pivot: Pivot, seconds: F64, edge: F64) {
   faller.y += loft * flown - 0.5 * gravity * flown * flown - parachute_speed * (drifted + slowing)
 
   sway = 0.12 * (3.0 * drifted + F64(faller.turtle.size)).sin_full_range()
+  faller.tuck *= 1.0 - ease(flown, end: flying_seconds)
   faller.parachute = ease(drifted, end: 0.3)
   faller.tilt = (faller.tilt + pivot.side * 1.6 * flown) * (1.0 - ease(drifted, end: 0.5))
     + sway * faller.parachute

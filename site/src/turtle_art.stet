@@ -1,5 +1,5 @@
 // Draws a turtle. Each is drawn as if its size were 10, with its belly on y = 0, and then scaled.
-import ./pose { Mood, Pose, shell_height }
+import ./pose { Mood, Pose, mix, shell_height }
 import ./turtle { Breed }
 
 // The children are drawn on the turtle, in the same measure.
@@ -47,9 +47,10 @@ view Legs(pose: Pose) {
     <Leg x={-5.2} angle={swing}/>
     <Leg x={5.0} angle={-swing}/>
   } else {
-    <g class.flailing={pose.mood == :startled}>
-      <Leg x={-6.6} angle={62.0}/>
-      <Leg x={3.2} angle={-56.0}/>
+    // On a shell they're drawn in, so that the feet reach no lower than its flat.
+    <g class.flailing={pose.mood == :startled} transform="translate(0 {-2.0 * pose.tuck})">
+      <Leg x={mix(-6.6, -5.2, pose.tuck)} angle={mix(62.0, 0.0, pose.tuck)}/>
+      <Leg x={mix(3.2, 5.0, pose.tuck)} angle={mix(-56.0, 0.0, pose.tuck)}/>
     </g>
   }
 }

@@ -1,0 +1,60 @@
+// What covers what, and what's in sight, as Chromium lays the picture out on a phone.
+import test_tabs { BoundingBox, BrowserTab, css, wait }
+import ./banquets { clean_plate }
+import ./player { choose, drop_at, drop_when, open_game, wait_for_turn }
+
+with test_tabs
+
+fn open_on_phone(name: Str) -> BrowserTab {
+  tab = open_game()
+  tab.resize(390, 800)
+  choose(tab, name)
+  expect_weights_clear(tab, standing: 1)
+  tab
+}
+
+fn are_apart(a: BoundingBox, b: BoundingBox) -> Bool {
+  a.x + a.width <= b.x or b.x + b.width <= a.x or a.y + a.height <= b.y or b.y + b.height <= a.y
+}
+
+// The top turtle's rank is 0.
+fn turtle(rank: Int) -> Text { ".turtle:nth-last-child({rank + 1})" }
+
+// No part of any of the top turtles is over the weight of the one below it.
+fn expect_weights_clear(tab: BrowserTab, standing: Int) {
+  // These are measured all at once, since the picture may be sliding.
+  boxes = tab.bounding_boxes(css(".turtle, .weight")).reversed()
+  for rank in 0..standing {
+    // The top sixth of a line of text is empty, above its digits.
+    (body, line) = (boxes[2 * rank + 1], boxes[2 * rank + 2])
+    expect are_apart(body, BoundingBox { ..line, y: line.y + line.height / 6.0 })
+  }
+}
+
+test "Iceberg's picture is clear on a phone, with the third drop on the stripes" {
+  set_time_limit(600s)
+  tab = open_on_phone("Iceberg")
+  var drops = 0
+  while tab.count(css(".result")) == 0 {
+    tab.set_frame_rate(30)
+    drop_when(tab, if drops == 2 { "shaky" } else { "firm" })
+    drops += 1
+    wait(300ms)
+    expect_weights_clear(tab, standing: drops)
+    wait_for_turn(tab)
+  }
+
+  expect tab.is_visible("One bite too many")
+}
+
+test "the whole banquet's picture is clear on a phone" {
+  set_time_limit(600s)
+  tab = open_on_phone("Banquet")
+  for place in clean_plate {
+    drop_at(tab, place)
+    wait_for_turn(tab)
+  }
+
+  expect tab.is_visible("A clean plate!")
+  expect_weights_clear(tab, standing: 14)
+}
