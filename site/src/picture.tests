@@ -31,6 +31,17 @@ fn expect_weights_clear(tab: BrowserTab, standing: Int) {
   }
 }
 
+// All that's selected is inside the window, between the toolbar and what's at the bottom.
+fn expect_in_sight(tab: BrowserTab, selector: Str, above: Str) {
+  (toolbar, floor) = (tab.bounding_box(css("header")), tab.bounding_box(css(above)).y)
+  boxes = tab.bounding_boxes(css(selector))
+  expect not boxes.is_empty()
+  for box in boxes {
+    expect 0.0 <= box.x and box.x + box.width <= 390.0
+    expect toolbar.height <= box.y and box.y + box.height <= floor
+  }
+}
+
 test "Iceberg's picture is clear on a phone, with the third drop on the stripes" {
   set_time_limit(600s)
   tab = open_on_phone("Iceberg")
@@ -50,7 +61,11 @@ test "Iceberg's picture is clear on a phone, with the third drop on the stripes"
 test "the whole banquet's picture is clear on a phone" {
   set_time_limit(600s)
   tab = open_on_phone("Banquet")
-  for place in clean_plate {
+  for i, place in clean_plate {
+    for selector in [".prize", ".turtle:nth-last-child(-n + {i + 2})"] {
+      expect_in_sight(tab, selector, above: ".advice")
+    }
+
     drop_at(tab, place)
     wait_for_turn(tab)
   }

@@ -1,5 +1,10 @@
 /* The scenery spills out of this box, and fills the window behind the bars above and below it. */
-.stage { width: 100%; height: 100%; overflow: visible; user-select: none }
+.stage { height: 100%; overflow: visible; user-select: none }
+
+/* A wide window has room to spare on the right, so its picture needn't give any up. */
+@media (min-aspect-ratio: 5/4) {
+  .stage { min-width: 100% }
+}
 
 .firm-part { fill: var(--firm); stroke: var(--ink); stroke-width: 0.4 }
 .shaky-part { fill: var(--shaky) }

@@ -1,4 +1,5 @@
 // The picture of the game.
+import ./camera { Camera }
 import ./cheers { Crack, LandingNote, Shreds }
 import ./game
 import ./land { Land }
@@ -11,27 +12,25 @@ import ./tumble { pivot_of }
 import ./turtle_art { TurtleArt }
 
 live moment = scene_of(game.current)
+live sight = Camera(@moment, game.current.round.level.is_banquet)
 
 // The crane and the moon stay above the tower, and grow a little so that they don't dwindle away.
 live overhead = 43.0 + 1.08 * @moment.summit
 live sky_scale = 0.85 + @moment.summit / 320.0
 
-// The part of the world that has to be in sight. It grows with the tower, and a window of another
-// shape shows more around it.
-fn view_box(summit: F64, distance: F64) -> Text {
-  (left, right) = (-46.0 - 0.3 * summit, distance + 34.0 + 0.04 * summit)
-  (top, bottom) = (70.0 + 1.15 * summit, 30.0 + 0.06 * summit)
-  "{left} {-top} {right - left} {top + bottom}"
-}
-
 pub view Stage() {
   round = game.current.round
   walker = round.tower.stack.size
 
-  <svg class="stage" viewBox={view_box(@moment.summit, @moment.distance)} aria-hidden="true">
+  <svg
+    class="stage"
+    viewBox={@sight.view_box()}
+    style.width="{100.0 * @sight.share()}%"
+    aria-hidden="true"
+  >
     <Land/>
-    <Crane y={-@overhead} scale={@sky_scale} hook={-@moment.hook}/>
     <Angler/>
+    <Crane y={-@overhead} scale={@sky_scale} hook={-@moment.hook}/>
     <g class="turtles">
       // Each turtle is drawn over the one below it, where its legs dangle.
       for i in reverse 0..@moment.turtles.size {

@@ -1,0 +1,33 @@
+// The part of the world that has to be in sight. It grows with the tower, and a window of another
+// shape shows more around it.
+import ./scene { Scene }
+
+// `top` and `bottom` are how far it reaches above and below the ground. `spill` is how much more
+// room the turtles need on the right, which only a narrow window has to make for them.
+pub data Camera { left: F64, right: F64, top: F64, bottom: F64, spill: F64 }
+
+pub fn Camera.new(scene: Scene, is_banquet: Bool) -> Camera {
+  summit = scene.summit
+  var left = -46.0 - 0.3 * summit, right = scene.distance + 34.0 + 0.04 * summit
+
+  // A banquet's walkers get very large, maybe while its lettuce is still near. Their sizes and
+  // strolls grow about as the square root of the tower's height.
+  if is_banquet {
+    room = 8.6 * summit.sqrt()
+    left = -33.0 - room
+    right = max(right, room)
+  }
+
+  // This allows for a turtle's nose, and for a lettuce in the smallest one's mouth.
+  var spill = 0.0
+  for pose in scene.turtles {
+    spill = max(spill, pose.x + max(2.0 * F64(pose.turtle.size), 32.0) - right)
+  }
+
+  Camera { left, right, top: 70.0 + 1.15 * summit, bottom: 30.0 + 0.06 * summit, spill }
+}
+
+pub fn Camera.view_box(self) -> Text { "{@left} {-@top} {@right - @left} {@top + @bottom}" }
+
+// How much of a narrow window's width the view box gets. The rest is for the spill.
+pub fn Camera.share(self) -> F64 { (@right - @left) / (@right + @spill - @left) }
