@@ -35,13 +35,13 @@ dialog { width: min(32rem, 100vw - 1.5rem); border: 1px solid #ffffff2b; border-
   main:has(.result) footer { display: none }
 }
 
-/* In a tall window, the world moves up to make room for the card. */
+/* In a tall window, the world draws back to make room for the tallest card. */
 @media (orientation: portrait) {
-  main:has(.result) .world { translate: 0 -3.5rem }
+  main:has(.result) .world { bottom: min(18.5rem, 55%) }
 }
 
 @media (prefers-reduced-motion: no-preference) {
-  .world { transition: translate 0.4s ease }
+  .world { transition: bottom 0.4s ease }
 }
 
 #drop {

@@ -18,7 +18,7 @@ pub fn Camera.new(scene: Scene, is_banquet: Bool) -> Camera {
     right = max(right, room)
   }
 
-  // This allows for a turtle's nose, and for a lettuce in the smallest one's mouth.
+  // This allows for a turtle's nose or parachute, and for a lettuce in the smallest one's mouth.
   var spill = 0.0
   for pose in scene.turtles {
     spill = max(spill, pose.x + max(2.0 * F64(pose.turtle.size), 32.0) - right)

@@ -1,6 +1,7 @@
-import ./aims { Aims, is_time_to_press, plain_aims }
+import ./aims { Aim, Aims, is_time_to_press, plain_aims }
 import ./garden
 import ./play { play_for }
+import ./pose { Pose, shell_height }
 import ./scene { scene_of }
 
 const frame = 1.0 / 60.0
@@ -39,4 +40,43 @@ fn watch_banquet(plan: Aims) {
       expect pose.y + size < camera.top
     }
   }
+}
+
+test "in every round, whoever falls stays short of the right edge and of the top" {
+  set_time_limit(120s)
+  var parachutes_seen = 0
+  for lettuce in garden.lettuces + [garden.banquet] {
+    for plan in plain_aims() + [List.filled(10, Aim.green) + [Aim.too_early]] {
+      var play = play_for(lettuce)
+      while (play.since_ending() else 0.0) < 5.0 {
+        if is_time_to_press(play, plan) { play.press() }
+        _ = play.advance(frame)
+        collapse = play.collapse() else continue
+        scene = scene_of(play)
+        camera = Camera(scene, play.round.level.is_banquet)
+        for pose in scene.turtles[..collapse.joint] {
+          if pose.parachute > 0.0 { parachutes_seen += 1 }
+          for (across, up) in outline(pose) {
+            (sin, cos) = (pose.tilt.sin(), pose.tilt.cos())
+            expect pose.x + across * cos + up * sin < camera.right + camera.spill
+            expect pose.y + up * cos - across * sin < camera.top
+          }
+        }
+      }
+    }
+  }
+
+  expect parachutes_seen > 0
+}
+
+// A turtle's nose, and the rim, the shoulder and the crown of its parachute.
+fn outline(pose: Pose) -> List<(F64, F64)> {
+  (size, back) = (F64(pose.turtle.size), shell_height(pose.turtle))
+  open = size * pose.parachute
+  [
+    (1.7 * size, 0.4 * size),
+    (open, back + open),
+    (0.7 * open, back + 1.65 * open),
+    (0.0, back + 1.85 * open),
+  ]
 }

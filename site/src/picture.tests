@@ -8,6 +8,9 @@ with test_tabs
 fn open_on_phone(name: Str) -> BrowserTab {
   tab = open_game()
   tab.resize(390, 800)
+
+  // The picture would otherwise slide by the real clock, and not by the test's.
+  tab.set_reduced_motion(true)
   choose(tab, name)
   expect_weights_clear(tab, standing: 1)
   tab
@@ -22,7 +25,6 @@ fn turtle(rank: Int) -> Text { ".turtle:nth-last-child({rank + 1})" }
 
 // No part of any of the top turtles is over the weight of the one below it.
 fn expect_weights_clear(tab: BrowserTab, standing: Int) {
-  // These are measured all at once, since the picture may be sliding.
   boxes = tab.bounding_boxes(css(".turtle, .weight")).reversed()
   for rank in 0..standing {
     // The top sixth of a line of text is empty, above its digits.
@@ -56,6 +58,12 @@ test "Iceberg's picture is clear on a phone, with the third drop on the stripes"
   }
 
   expect tab.is_visible("One bite too many")
+  expect_in_sight(tab, turtle(drops), above: ".result")
+  for _ in 0..10 {
+    fallers = tab.bounding_boxes(css(".turtle:has(.canopy)"))
+    expect fallers.size == 3 and fallers.all(box => box.x + box.width <= 390.0)
+    wait(300ms)
+  }
 }
 
 test "the whole banquet's picture is clear on a phone" {
@@ -72,4 +80,5 @@ test "the whole banquet's picture is clear on a phone" {
 
   expect tab.is_visible("A clean plate!")
   expect_weights_clear(tab, standing: 14)
+  expect_in_sight(tab, ".turtle", above: ".result")
 }

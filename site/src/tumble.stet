@@ -8,6 +8,7 @@ const tipping_seconds = 0.6
 const flying_seconds = 0.45
 const slowing_seconds = 0.4
 const tipping_angle = 0.4
+const highest_throw = 45.0
 const gravity = 150.0
 const parachute_speed = 26.0
 
@@ -47,10 +48,10 @@ fn tip(edit faller: Pose, pivot: Pivot, angle: F64) {
   faller.mood = :startled
 }
 
-// The higher up a turtle was, the further it's thrown.
+// The higher up a turtle was, the further it's thrown, though never so far as to be lost to sight.
 fn fly(edit faller: Pose, pivot: Pivot, seconds: F64, edge: F64) {
   (flown, drifted) = (min(seconds, flying_seconds), max(seconds - flying_seconds, 0.0))
-  height = max(faller.y - pivot.y, 0.0)
+  height = (faller.y - pivot.y).clamp(0.0, highest_throw)
   (throw, loft) = (2.6 * F64(faller.turtle.size) + 1.5 * height, 2.2 * height)
   ends_over_land = faller.x + pivot.side * throw * (flying_seconds + slowing_seconds) < edge
   slowing = slowing_seconds * (1.0 - (-drifted / slowing_seconds).exp())
