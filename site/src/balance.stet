@@ -13,8 +13,18 @@ pub const no_load = Load {}
 // The rule of the game: the turtles `above`, with whatever `extra` they carry, balance over the
 // flat of the shell `under` them. Its very ends count.
 pub spec fn balances(above: [Placed], extra: Load, under: Placed) -> Bool {
-  weight = extra.weight + above.sum(placed => placed.turtle.weight)
-  moment = extra.moment + above.sum(placed => placed.turtle.weight * placed.x)
+  balances_with(above, extra.weight, extra.moment, under)
+}
+
+// The same, for a proof's numbers, which may not fit in a Load.
+pub spec fn balances_with(
+  above: [Placed],
+  extra_weight: Int,
+  extra_moment: Int,
+  under: Placed,
+) -> Bool {
+  weight = extra_weight + above.sum(placed => placed.turtle.weight)
+  moment = extra_moment + above.sum(placed => placed.turtle.weight * placed.x)
   (under.x - under.turtle.half_flat) * weight <= moment
     and moment <= (under.x + under.turtle.half_flat) * weight
 }

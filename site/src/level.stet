@@ -6,8 +6,12 @@ pub const banquet_lettuces = 18
 
 // `distance` is how far the tower has to lean for the top turtle's mouth to touch the lettuce. At a
 // banquet, each one hangs that much further than the last.
-pub data Level { turtles: List<Turtle>, distance: Positive, lettuce_weight: Size, is_banquet: Bool = false }
-  where turtles.size >= 2 and are_ever_larger(turtles)
+pub data Level {
+  turtles: List<Turtle>,
+  distance: Positive,
+  lettuce_weight: Size,
+  is_banquet: Bool = false,
+} where turtles.size >= 2 and are_ever_larger(turtles)
 
 // Each turtle is larger and heavier than all of those before it.
 pub spec fn all_grow(turtles: [Turtle]) -> Bool {

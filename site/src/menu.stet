@@ -42,7 +42,11 @@ view Dish(lettuce: Lettuce, on.choose) {
     </span>
     if level.is_banquet {
       <span class="best">
-        if game.best_score > 0 { "Best: {game.best_score} of {banquet_lettuces}" } else { "No best yet" }
+        if game.best_score > 0 {
+          "Best: {game.best_score} of {banquet_lettuces}"
+        } else {
+          "No best yet"
+        }
       </span>
     } else {
       <span class="stars" role="img" aria-label="{best} of 3 stars">

@@ -223,6 +223,12 @@ fn Play.can_swallow(self) -> Bool {
 
 // The way to the lettuce that's in sight, which the round may have eaten already.
 pub fn Play.gap(self) -> Int {
+  claim if result != 0 {
+    result > 0
+      and lean_of(@round.tower.stack, @round.level.belly(@eaten)) + result
+        == (@eaten + 1) * @round.level.distance
+  }
+
   if @eaten < @round.eaten { 0 } else { @round.gap() }
 }
 

@@ -30,6 +30,7 @@ pub fn Records.add(edit self, id: Str, round: Round) {
   // A worse round never costs the player a star, and no round changes another lettuce's.
   claim @best(id) == max(round.stars().count(), (old self).best(id))
   claim every other: Text { other == id or @best(other) == (old self).best(other) }
+  claim if round.level.is_banquet { identical(self, old self) }
 
   stars = round.stars().count()
   if stars > @best(id) { @stars[id] = stars }

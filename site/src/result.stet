@@ -55,9 +55,7 @@ fn copy_result() {
 view CarryOn(children: view(), ...button) {
   summary: HtmlName = if game.is_new_best { "verdict detail new-best" } else { "verdict detail" }
 
-  <button id="carry-on" class="primary" autofocus aria-describedby={summary} ...>
-    children()
-  </button>
+  <button id="carry-on" class="primary" autofocus aria-describedby={summary} ...>children()</button>
 }
 
 view Goal(label: Str, is_won: Bool) {

@@ -1,5 +1,5 @@
 // One try for a lettuce or a banquet, from the lone turtle to the last bite or the fall.
-import ./balance { Load, balances, highest_failure, load_of, stands }
+import ./balance { Load, balances, balances_with, highest_failure, load_of, stands }
 import ./level { Level, banquet_lettuces }
 import ./tower { Collapse, Footing, Tower, collapse_of, lean_of }
 import ./turtle { Placed, Turtle }
@@ -33,15 +33,19 @@ pub type Round {
 spec fn is_true_of(outcome: Outcome, tower: Tower, level: Level, eaten: Size) -> Bool {
   reaches = reaches_next(tower.stack, level, eaten)
   has_turtles_left = tower.stack.size < level.turtles.size
-  bite = level.bite_after(eaten)
   match outcome {
     :building => not reaches and has_turtles_left
     :missed(collapse) => not reaches and has_turtles_left and is_miss_of(collapse, tower, level)
     :short => not reaches and not has_turtles_left
-    :overloaded(collapse) => reaches
-      and collapse.stack == tower.stack
-      and collapse.extra == if stands(tower.stack, bite) { level.belly(eaten + 1) } else { bite }
-    :fed => level.is_banquet or (reaches and stands(tower.stack, bite))
+    :overloaded(collapse) => {
+      bite = level.bite_after(eaten)
+      last_straw = if stands(tower.stack, bite) { level.belly(eaten + 1) } else { bite }
+      reaches
+        and not holds_next(tower.stack, level, eaten)
+        and collapse.stack == tower.stack
+        and collapse.extra == last_straw
+    }
+    :fed => level.is_banquet or (reaches and stands(tower.stack, level.bite_after(eaten)))
   }
 }
 
@@ -50,13 +54,31 @@ spec fn reaches_next(stack: [Placed], level: Level, eaten: Size) -> Bool {
   lean_of(stack, level.belly(eaten)) >= (eaten + 1) * level.distance
 }
 
-// The tower stands with that next one in the mouth, and again once it's swallowed.
-spec fn holds_next(stack: [Placed], level: Level, eaten: Size) -> Bool {
-  stands(stack, level.bite_after(eaten)) and stands(stack, level.belly(eaten + 1))
+// Every joint bears that next one in the mouth, and again once it's swallowed.
+spec fn holds_next(stack: [Placed], level: Level, eaten: Int) -> Bool {
+  opaque
+
+  every joint in 1..stack.size { joint_holds_next(stack[..joint], stack[joint], level, eaten) }
 }
 
-spec fn joint_holds_next(above: [Placed], under: Placed, level: Level, eaten: Size) -> Bool {
-  balances(above, level.bite_after(eaten), under) and balances(above, level.belly(eaten + 1), under)
+spec fn joint_holds_next(above: [Placed], under: Placed, level: Level, eaten: Int) -> Bool {
+  opaque
+
+  weight = level.lettuce_weight
+  at_the_mouth = weight * (level.turtles[0].size * 3 / 2)
+  if level.is_banquet {
+    balances_with(above, (eaten + 1) * weight, at_the_mouth, under)
+      and balances_with(above, (eaten + 1) * weight, 0, under)
+  } else {
+    balances_with(above, weight, at_the_mouth, under) and balances_with(above, 0, 0, under)
+  }
+}
+
+// A taller tower holds whatever both the old one and the new joint hold.
+proof fn holds_on(stack: [Placed], under: Placed, taller: [Placed], level: Level, eaten: Size) {
+  require stack.size >= 1 and taller == stack + [under]
+  claim holds_next(taller, level, eaten)
+    == (holds_next(stack, level, eaten) and joint_holds_next(stack, under, level, eaten))
 }
 
 // What falls in a miss is this whole tower, off the level's next turtle, with nothing in its mouth.
@@ -104,13 +126,11 @@ fn Round.next_at(self, x: Int) -> Placed {
 }
 
 // Whether a joint would bear the next lettuce after this many, both bitten and swallowed.
-pub fn Round.bears_next(self, joint: Int, eaten: Size) -> Bool {
-  require 1 <= joint < @tower.stack.size
-  claim result == joint_holds_next(@tower.stack[..joint], @tower.stack[joint], @level, eaten)
+pub fn bears_next(above: [Placed], under: Placed, level: Level, eaten: Size) -> Bool {
+  claim result == joint_holds_next(above, under, level, eaten)
 
-  (above, under) = (@tower.stack[..joint], @tower.stack[joint])
-  load_of(above, @level.bite_after(eaten)).rests_on(under)
-    and load_of(above, @level.belly(eaten + 1)).rests_on(under)
+  load_of(above, level.bite_after(eaten)).rests_on(under)
+    and load_of(above, level.belly(eaten + 1)).rests_on(under)
 }
 
 // How many of a banquet's lettuces in all this tower would bear, before one tipped it.
@@ -149,8 +169,7 @@ pub fn Round.footing(self, x: Int) -> Footing {
   next = @next_at(x)
   if @tower.footing(next, @tower.swallowed) == :off { return :off }
   for eaten in @eaten..@at_stake() {
-    if @tower.footing(next, @level.bite_after(eaten)) == :shaky { return :shaky }
-    if @tower.footing(next, @level.belly(eaten + 1)) == :shaky { return :shaky }
+    if not bears_next(@tower.stack, next, @level, eaten) { return :shaky }
   }
 
   :firm
@@ -199,10 +218,49 @@ pub fn Round.drop(edit self, x: Int) {
   }
 
   self = Round { ..self, tower, eaten, outcome }
+  if @level.is_banquet and outcome is not :missed(_) {
+    proof hold_follows_footing(old self, self, x)
+  }
+}
+
+// Eating doesn't change what a tower will hold, so only its new joint can.
+proof fn hold_follows_footing(before: Round, after: Round, x: Int) {
+  require before.outcome == :building and before.level.is_banquet and after.level == before.level
+  require after.tower.stack == before.tower.stack + [before.next_at(x)]
+  require after.eaten >= before.eaten
+  require every eaten in before.eaten..after.eaten {
+    holds_next(after.tower.stack, after.level, eaten)
+  }
+
+  claim if before.footing(x) == :shaky { after.will_hold() < before.will_hold() }
+  claim if before.footing(x) == :firm { after.will_hold() == before.will_hold() }
+
+  (stack, taller, level) = (before.tower.stack, after.tower.stack, before.level)
+  prove every eaten in 0..banquet_lettuces {
+    holds_next(taller, level, eaten)
+      == (holds_next(stack, level, eaten)
+        and joint_holds_next(stack, before.next_at(x), level, eaten))
+  } by {
+    holds_on(stack, before.next_at(x), taller, level, eaten)
+  }
 }
 
 // Takes each lettuce that's in reach. A swallow changes the lean that the next is judged by.
 fn eat(edit tower: Tower, edit eaten: Size, level: Level) -> Outcome {
+  proved require tower.swallowed == level.belly(eaten)
+  proved require if level.is_banquet { eaten < banquet_lettuces } else { eaten == 0 }
+  claim tower.stack == old tower.stack and tower.swallowed == level.belly(eaten)
+  claim result is not :missed(_) and is_true_of(result, tower, level, eaten)
+  claim if level.is_banquet {
+    old eaten <= eaten <= banquet_lettuces and (result == :fed) == (eaten == banquet_lettuces)
+  } else {
+    eaten == 0
+  }
+
+  claim every earlier in old eaten..eaten {
+    reaches_next(tower.stack, level, earlier) and holds_next(tower.stack, level, earlier)
+  }
+
   while tower.lean() >= level.distance_after(eaten) {
     if collapse_of(tower.stack, level.bite_after(eaten)) is some(fall) { return :overloaded(fall) }
     if not level.is_banquet { return :fed }

@@ -2,7 +2,7 @@
 import ./level { banquet_lettuces }
 import ./play { Play, balance_point }
 import ./pose { Pose, ease, leg_length, mix, on_foot, pile, standing_height }
-import ./round { Round }
+import ./round { Round, bears_next }
 import ./stroll { Step, Stroll, edge_of_the_world }
 import ./tumble { tumble }
 import ./turtle { Placed, Turtle }
@@ -165,8 +165,11 @@ fn ending(play: Play) -> Scene {
 
 // A turtle whose joint won't bear the next lettuce knows it.
 fn show_strain(edit turtles: [Pose], play: Play) {
-  for joint in 1..play.round.tower.stack.size {
-    if not play.round.bears_next(joint, play.eaten) { turtles[joint].mood = :nervous }
+  (stack, level) = (play.round.tower.stack, play.round.level)
+  for joint in 1..stack.size {
+    if not bears_next(stack[..joint], stack[joint], level, play.eaten) {
+      turtles[joint].mood = :nervous
+    }
   }
 }
 

@@ -77,7 +77,11 @@ pub fn collapse_of(stack: [Placed], extra: Load) -> Collapse? {
   Collapse { stack, extra, joint: try highest_failure(stack, extra) }
 }
 
-pub fn Tower.lean(self) -> Int { lean_of(@stack, @swallowed) }
+pub fn Tower.lean(self) -> Int {
+  claim result == lean_of(@stack, @swallowed)
+
+  lean_of(@stack, @swallowed)
+}
 
 // How far a tower's top turtle is out beyond its balance point, rounded down.
 pub fn lean_of(stack: [Placed], extra: Load) -> Int {
