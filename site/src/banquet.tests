@@ -130,3 +130,14 @@ test "a drop's note isn't shown afresh after its bites" {
   expect becomes_true(5s, () => tab.count(css(".landing")) == 0)
   expect tab.count(css(".plumb")) == 1
 }
+
+test "both ends of a flat are striped once the tower leans inland" {
+  tab = open_banquet()
+  expect tab.count(css(".shaky-part")) == 1
+  expect becomes_true(10s, () => place_of(tab, 1).0 > 6.0)
+  tab.press("space")
+  wait_for_turn(tab)
+
+  // The pancake's flat reaches 16 each way.
+  expect tab.count(css(".shaky-part")) == 2 and tab.count(css(`.shaky-part[x="-16"]`)) == 1
+}

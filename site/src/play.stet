@@ -182,8 +182,11 @@ pub fn Play.advance(edit self, seconds: F64) -> Bool {
   claim result == not identical(@phase, old @phase)
   claim if old @phase is :strolling | :over { not result }
 
-  // A win never skips its bite.
+  // A round never skips the bite that ends it.
   claim if result and @phase == :ending and @round.stars().has_reached { old @phase == :biting }
+  claim if result and @phase == :ending and @round.outcome is :fed | :overloaded(_) {
+    old @phase is :biting | :swallowing
+  }
 
   // The count goes up one at a time, and only by a bite and then a swallow.
   claim @eaten == old @eaten or (result and old @phase == :swallowing and @eaten == old @eaten + 1)

@@ -98,7 +98,13 @@ pub fn Round.new(level: Level) -> Round {
   Round { level, tower: Tower(level.turtles[0]), outcome: :building }
 }
 
-pub fn Round.next_bite(self) -> Load { @level.bite_after(@eaten) }
+pub fn Round.next_bite(self) -> Load {
+  // The lettuce is the level's, and weighs on the top turtle's mouth, with the rest at its middle.
+  claim result.weight == (@eaten + 1) * @level.lettuce_weight
+  claim result.moment == @level.lettuce_weight * @level.turtles[0].mouth()
+
+  @level.bite_after(@eaten)
+}
 
 // How much further the tower has to lean for the next lettuce.
 pub fn Round.gap(self) -> Int {

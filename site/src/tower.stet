@@ -78,7 +78,9 @@ pub fn collapse_of(stack: [Placed], extra: Load) -> Collapse? {
 }
 
 pub fn Tower.lean(self) -> Int {
-  claim result == lean_of(@stack, @swallowed)
+  spec weight = @swallowed.weight + @stack.sum(placed => placed.turtle.weight)
+  spec moment = @stack.sum(placed => placed.turtle.weight * placed.x)
+  claim result * weight <= -moment < (result + 1) * weight
 
   lean_of(@stack, @swallowed)
 }
