@@ -2,7 +2,7 @@
 
 A stacking game for a spare minute. A crane holds one tiny turtle in the air, a larger one strolls underneath, and a press drops the whole tower on its back. Keep going until the top turtle leans out past the edge of the world, and bites the lettuce that the moon is dangling there.
 
-Tap, click or press Space when the plumb line is over the flat of the shell. The nearer the front, the further the tower leans. R starts again, L chooses a lettuce, M turns the sound on or off, and ? explains the rest. There are six lettuces and a daily salad, and your best stars are kept in the browser.
+Tap, click or press Space when the plumb line is over the flat of the shell. The nearer the front, the further the tower leans. R starts again, L chooses a lettuce, M turns the sound on or off, and ? explains the rest. There are six lettuces, a daily salad and a banquet, and your best stars and score are kept in the browser.
 
     stet run --watch    # serves it at http://127.0.0.1:8080, and needs Node 22.15 or later
     stet test           # some tests need Chromium
@@ -31,7 +31,7 @@ SPEC.md leaves these open, so they were decided here:
 - **While the sound is on, the page asks for suspended audio to resume** whenever a finger or a pen lifts from the game, or a click or a key drops the tower. That also brings it back after an interruption, such as a call. A refusal shows no error, and never delays a drop.
 - **Saved stars that can't be read give a new game, with no notice.** One bad entry is enough. At the next win the old text is kept, under "records.unread".
 - **There's no clock.** A turtle paces to and fro until you press.
-- **Nothing covers a weight in a standing tower.**
+- **Nothing covers a weight in a standing tower.** A turtle draws its legs in as it lands on a shell.
 - **On a phone, the card leaves the bottom turtle in sight,** and no parachute leaves by the right edge.
 
 ### The banquet
@@ -43,6 +43,7 @@ It's always the same: one tower, fourteen walkers, and 18 lettuces that weigh 1 
 - "Will hold" is how many lettuces in all the tower would bear, up to 18. No bite up to that number tips it, and the bite after it does. A drop on the stripes lowers it, and nothing else changes it.
 - A turtle sweats when its joint won't bear the next lettuce.
 - The round ends with a miss, a bite too many, the last turtle or the last lettuce. The score is the number eaten.
+- The whole tower, the walker and the next lettuce stay in sight, on a phone too.
 - The best is saved at the press that earns it. No round lowers it, and a banquet never changes any stars.
 
 These were left open, so they were decided here:
@@ -52,6 +53,7 @@ These were left open, so they were decided here:
 - **The gain that's noted for a drop** is from before any swallow that it brings.
 - **"A new best!" goes by the best when the round began,** even if another tab has done better since. The higher one is what's kept.
 - **The best is saved apart from the stars,** so neither is lost if the other can't be read. A best that can't be read counts as 0.
+- **Only the banquet's picture is widened for its walkers.** In other rounds, a large one may still set out partly beyond a phone's left edge.
 
 ## What's proved
 
@@ -59,25 +61,34 @@ These hold for any turtles and any drops, short of numbers so large that they ov
 
 **The tower**
 
-- A tower in play balances over every shell, and a drop is a miss exactly when it wouldn't.
+- A tower in play balances over every shell with all that it has swallowed, and a drop is a miss exactly when it wouldn't.
 - Without the lettuce's weight, turtles whose middles are all over a flat never fall off it, and those whose middles are all beyond its front never stand.
-- Every collapse is at a joint that fails, and no joint above it does. In a miss, it's this round's whole tower that falls, off the next turtle and with no lettuce on it.
+- Every collapse is at a joint that fails, and no joint above it does. In a miss, it's this round's whole tower that falls, off the next turtle and with no lettuce in its mouth.
 
 **A press**
 
 - A press makes just one drop, and nothing else makes any. Which clicks, taps and keys count as a press is only tested.
 - A drop that stands adds the next turtle at the bottom, and moves no other. Time passing changes nothing in the tower, and nor does a press while a drop is being acted out.
 - The drop is within a centimeter of the walker, and is rounded in the direction of the plumb line, which may take it just past the line. That's to a thousandth of a centimeter, for places within 10 km. Working out where the walker and the line are is only tested.
-- The drop is at the place that the bob's warning was for, and the warning is right: "off" means a miss, and a tower can bear the lettuce just when none of its drops was "shaky".
-- The gain that's noted for a drop is how much further the tower leans. It's perfect just when it's firm, and wouldn't have been a centimeter further on.
+- The drop is at the place that the bob's warning was for, and the warning is right: "off" means a miss, and a tower can bear a single lettuce just when none of its drops was "shaky".
+- The gain that's noted for a drop is how much further the tower leans, before any swallow. It's perfect just when it's firm, and wouldn't have been a centimeter further on.
 
 **Winning**
 
-- The gap is how much further the tower has to lean, and is 0 just when the round is won.
-- No round ends while it could take another drop. One that ends has a bite exactly when the tower leans far enough. That the acting out gets to its end is only tested.
+- The gap is how much further the tower has to lean, and is 0 just when the round ends with a bite.
+- No round ends while it could take another drop. It ends with a bite exactly when the tower leans as far as the lettuce that's on offer. That the acting out gets to its end is only tested.
 - Each star is given exactly when it's earned, and the count is of those stars.
 - Adding a round to the records leaves the better of its stars and the old best, and changes no other lettuce's. That the page adds the right round, under the right lettuce, and keeps the answer is only tested.
 - A salad's stars go under an id that has its date in it, and that no lettuce in the garden has.
+
+**The banquet**
+
+- A drop eats each lettuce in turn that the tower reaches, by its lean with those before it swallowed, and that it bears both bitten and swallowed. It stops only at one that's out of reach, at one that tips the tower, or after the 18th.
+- The tower bears every lettuce still to come up to "Will hold", and unless that's 18, it doesn't bear the one after. If a bite ends the round, the score is that number.
+- A drop that the bob called "shaky" lowers "Will hold". No other drop changes it, and nor does time passing.
+- The count that's acted out goes up only by one at a swallow, is never ahead of the score, and has caught up by the next drop or the end.
+- Adding a round to the best leaves the higher of the two, and only a banquet changes it. Adding a banquet to the stars changes nothing. That the page saves the best at the press, and when it says "A new best!", are only tested.
+- That the banquet has fourteen walkers, and lettuces of weight 1 at every 10 cm, is only tested.
 
 **The levels**
 
@@ -98,9 +109,11 @@ No proof covers what's drawn or said.
 - The dashboard, the advice, the notes on drops, the menu, the result and the notice of a new salad.
 - How far off each lettuce hangs, and how far a turtle's mouth reaches, which the proofs take as given.
 - That each lettuce in the garden, and each daily salad of 2027 and the next 365 days, can be won with three stars at 60 frames a second. For other salads, a random sample is tried against the rules alone.
+- That the banquet's plate can be cleaned at 60 frames a second. Its rules are also compared with a slow model.
 - That the salad goes by the player's own date, and that none comes twice in the ten years from 2027. By chance, a few have the same turtles as another.
 - The pointer, touch, the keys, pausing and saving.
 - That a landing is heard with the sound on, that turning it off cuts a sound short, and when the audio is asked to resume.
+- That no leg covers a weight, and that the card leaves the bottom turtle in sight, in an Iceberg and a banquet at 390 by 800. That a banquet's standing turtles stay in the picture, and that no round's parachutes leave by its right edge, is checked at every frame.
 - That the picture fits a phone, and that the cards and dialogs can be read in windows down to 320 by 200.
 
 The tests of what's heard use a fake speaker. One more checks that playing with Chromium's real audio causes no error, but nobody has listened to it, or tried it on a phone. The game needs sight, since no sound says when to press.
@@ -111,13 +124,13 @@ It's all in site/src.
 
 | Files | What they have |
 |-|-|
-| turtle, balance, tower, level, round, records | The rules, and their claims |
+| turtle, balance, tower, level, round, records, best | The rules, and their claims |
 | garden | The lettuces, and how their levels are worked out |
-| stroll, play, pose, scene, tumble, words | A round in time, where everything is drawn, and what's said. None has vars or views |
+| stroll, play, pose, scene, tumble, camera, words | A round in time, where everything is drawn, and what's said. None has vars or views |
 | game, keys, double_press, sound, speaker | The page's state |
 | stage, turtle_art, lettuce_art, land, sky, cheers | The picture |
 | app, toolbar, dashboard, result, menu, help, panel | The controls |
 
-player.tests plays the page for the page tests, screens.tests takes them to each screen, and aims.tests times presses for those that have no page.
+player.tests plays the page for the page tests, screens.tests takes them to each screen, and aims.tests times presses for those that have no page. banquets.tests has the banquets that several tests play.
 
 It uses Stet's look, icons, dialog, shortcuts, tooltips and toasts. The button that drops the tower hears Space and Enter itself and not as a shortcut, since it has to act as the key goes down.
