@@ -11,6 +11,10 @@ Tap, click or press Space when the plumb line is over the flat of the shell. The
 
 It's written in Stet, whose pages are experimental. It has only been tried in Chromium.
 
+## An open question
+
+**Should the top turtle stretch for a lettuce that only the stretch makes too heavy?** The stretch's ticket lets its bite tip the tower, but the banquet's says that no bite up to "Will hold" ever does. They clash when a tower would bear the lettuce with the neck in, and not with it out. "Will hold" must always be true, so there the turtle doesn't stretch, and it's "Out of turtles", within 3 cm of a lettuce. The score is the same either way. To see it, drop at -9, -18, -21, -27, -36, -49, -60, -63, -84, -100, -114, -130, -153 and -178.
+
 ## The rules
 
 - A stack stands only if all the weight above each shell balances over its flat part. The very ends count.
@@ -40,6 +44,8 @@ It's always the same: one tower, fourteen walkers, and 18 lettuces that weigh 1 
 
 - A lettuce that's reached weighs at the top turtle's mouth, and then at its middle for the rest of the round. It's eaten only if the tower stands both times. The next is judged by the new lean, so one drop may bring several bites.
 - A standing tower balances over every shell with all that it has swallowed, which counts in the plumb line and the lean too.
+- Once the last turtle has taken the tower, and every lettuce in reach is eaten, the next may be 1, 2 or 3 cm away. Then the top turtle stretches its neck by just that much, and bites. The lettuce weighs that much further out, until the neck comes back in and it's swallowed. It counts like any other.
+- A stretch brings one lettuce at most, and never costs one. There's none while a turtle is left, after a miss, or in the garden or a salad. Nor is there one that would tip the tower with a lettuce that "Will hold" has promised.
 - "Will hold" is how many lettuces in all the tower would bear, up to 18. No bite up to that number tips it, and the bite after it does. A drop on the stripes lowers it, and nothing else changes it.
 - A turtle sweats when its joint won't bear the next lettuce.
 - The round ends with a miss, a bite too many, the last turtle or the last lettuce. The score is the number eaten.
@@ -49,6 +55,7 @@ It's always the same: one tower, fourteen walkers, and 18 lettuces that weigh 1 
 These were left open, so they were decided here:
 
 - **"Eaten", "to go" and the sweat follow the swallows as they're acted out,** and "Will hold" changes at the press. While a lettuce is in reach, and after the last, "to go" says "Reached!"
+- **Before a stretch, "to go" gives its length,** and says "Reached!" from when the neck starts out. Once that lettuce is the next, the sweat goes by its weight at the stretched mouth. If the bite tips the tower, the neck stays out.
 - **Both ends of a flat may be striped,** since a bite and a swallow can pull opposite ways. Once the next bite is sure to tip the tower, no drop can lower "Will hold", so the whole flat is green.
 - **The gain that's noted for a drop** is from before any swallow that it brings.
 - **"A new best!" goes by the best when the round began,** even if another tab has done better since. The higher one is what's kept.
