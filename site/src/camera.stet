@@ -21,7 +21,7 @@ pub fn Camera.new(scene: Scene, is_banquet: Bool) -> Camera {
   // This allows for a turtle's nose or parachute, and for a lettuce in the smallest one's mouth.
   var spill = 0.0
   for pose in scene.turtles {
-    spill = max(spill, pose.x + max(2.0 * F64(pose.turtle.size), 32.0) - right)
+    spill = max(spill, pose.x + pose.neck + max(2.0 * F64(pose.turtle.size), 32.0) - right)
   }
 
   Camera { left, right, top: 70.0 + 1.15 * summit, bottom: 30.0 + 0.06 * summit, spill }

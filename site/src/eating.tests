@@ -2,9 +2,11 @@
 import ./balance { Load, highest_failure, no_load }
 import ./banquets {
   banquet_after, clean_plate, misses_after_one, runs_out, tips_at_the_eighth, tips_at_the_first,
-  tips_backward,
+  tips_backward, dares_not_stretch, runs_out_at, stretches_to_a_clean_plate, tips_at_a_stretch,
 }
 import ./garden
+import ./level { Level }
+import ./round { Round }
 
 test "fourteen turtles walk at a banquet, in a repeating order" {
   walkers = banquet_after([]).waiting().list()
@@ -74,8 +76,67 @@ test "what the tower will hold goes down on the stripes, and stays on the green"
   expect banquet_after([-9, -18]).footing(-28) == :off
 }
 
-// A slow banquet, from the ticket's words. It shares only the line of turtles with the real one.
-data Model { places: List<Int> = [0], eaten: Int = 0, ending: Text = "", joint: Int? = none }
+test "there's no stretch while a turtle is left, after a miss, or in the garden" {
+  waiting = banquet_after(runs_out[..13])
+  expect waiting.gap() == 1 and waiting.eaten == 13 and waiting.stretch == 0
+
+  missed = banquet_after(runs_out_at(-192))
+  expect missed.outcome is :missed(_) and missed.eaten == 13 and missed.stretch == 0
+
+  var little_gem = Round(garden.lettuces[0].level())
+  for x in [-6, -13, -19, -27, -35, -44] { little_gem.drop(x) }
+  expect little_gem.outcome == :short and little_gem.gap() == 1 and little_gem.stretch == 0
+}
+
+test "after the last turtle, the neck stretches 1, 2 or 3 cm for one more, and not 4" {
+  (last, stretch, eaten) =
+    each((-183, 0, 16), (-182, 1, 16), (-180, 2, 16), (-178, 3, 16), (-176, 0, 15), (-140, 1, 14))
+  round = banquet_after(runs_out_at(last))
+  expect round.outcome == :short and round.stretch == stretch and round.eaten == eaten
+  expect round.tower.swallowed == Load { weight: eaten }
+}
+
+test "a stretch for the eighteenth cleans the plate" {
+  round = banquet_after(stretches_to_a_clean_plate)
+  expect round.outcome == :fed and round.eaten == 18
+  expect [16, 17, 18].map(eaten => round.stretch_after(eaten)) == [0, 2, 0]
+}
+
+test "a stretched bite weighs further out, and so may break a higher joint" {
+  round = banquet_after(tips_at_a_stretch)
+  expect round.eaten == 15 and round.will_hold() == 15 and round.gap() == 0
+  expect [14, 15].map(eaten => round.stretch_after(eaten)) == [0, 2]
+  expect round.outcome is :overloaded(collapse)
+    and collapse.joint == 2
+    and collapse.extra == Load { weight: 16, moment: 17 }
+  expect highest_failure(round.tower.stack, round.next_bite()) == 3
+}
+
+test "there's no stretch that would tip the tower with a lettuce that it was said to hold" {
+  round = banquet_after(dares_not_stretch)
+  expect round.outcome == :short and round.stretch == 0
+  expect round.eaten == 15 and round.will_hold() == 16 and round.gap() == 3
+
+  // The same tower does bear a shorter one.
+  nearer = banquet_after(dares_not_stretch[..13] + [-183])
+  expect nearer.eaten == 16 and nearer.stretch == 1
+}
+
+test "a stretch brings only one lettuce, even if the next is as near" {
+  var round =
+    Round(Level { turtles: diners[..2].list(), distance: 1, lettuce_weight: 1, is_banquet: true })
+  round.drop(0)
+  expect round.outcome == :short and round.eaten == 1 and round.stretch == 1 and round.gap() == 2
+}
+
+// A slow banquet, from the tickets' words. It shares only the line of turtles with the real one.
+data Model {
+  places: List<Int> = [0],
+  eaten: Int = 0,
+  stretch: Int = 0,
+  ending: Text = "",
+  joint: Int? = none,
+}
 
 const diners = garden.banquet.level().turtles
 
@@ -94,8 +155,8 @@ fn Model.failure(self, lettuces: [Int]) -> Int? {
   none
 }
 
-fn Model.failure_at_lettuce(self, number: Int) -> Int? {
-  if @failure(List.filled(number - 1, 0) + [15]) is some(joint) { return joint }
+fn Model.failure_at_lettuce(self, number: Int, mouth: Int = 15) -> Int? {
+  if @failure(List.filled(number - 1, 0) + [mouth]) is some(joint) { return joint }
   @failure(List.filled(number, 0))
 }
 
@@ -130,7 +191,18 @@ fn Model.after(self, x: Int) -> Model {
     if next.eaten == 18 { return Model { ..next, ending: "clean" } }
   }
 
-  Model { ..next, ending: if next.places.size == 15 { "short" } else { "" } }
+  if next.places.size == 15 { next.out_of_turtles() } else { next }
+}
+
+fn Model.out_of_turtles(self) -> Model {
+  (stretch, number) = (@to_go(), @eaten + 1)
+  if stretch > 3 { return Model { ..self, ending: "short" } }
+  if @failure_at_lettuce(number, mouth: 15 + stretch) is some(joint) {
+    if number <= @will_hold() { return Model { ..self, ending: "short" } }
+    return Model { ..self, stretch, ending: "tipped", joint }
+  }
+
+  Model { ..self, stretch, eaten: number, ending: if number == 18 { "clean" } else { "short" } }
 }
 
 // Each drop is `slack` behind the front of the green, or if it's negative, that far into the
@@ -153,14 +225,19 @@ fn compare_with_model(slacks: [Slack]) {
 
     round.drop(green[0] + slack)
     model = model.after(green[0] + slack)
-    expect round.eaten == model.eaten and round.will_hold() == model.will_hold()
-    match round.outcome {
-      :building => expect model.ending == "" and round.gap() == model.to_go()
-      :short => expect model.ending == "short" and round.gap() == model.to_go()
-      :missed(collapse) => expect model.ending == "missed" and model.joint == collapse.joint
-      :overloaded(collapse) => expect model.ending == "tipped" and model.joint == collapse.joint
-      :fed => expect model.ending == "clean"
-    }
+    expect_same(round, model)
+  }
+}
+
+fn expect_same(round: Round, model: Model) {
+  expect round.eaten == model.eaten and round.will_hold() == model.will_hold()
+  expect round.stretch == model.stretch
+  match round.outcome {
+    :building => expect model.ending == "" and round.gap() == model.to_go()
+    :short => expect model.ending == "short" and round.gap() == model.to_go()
+    :missed(collapse) => expect model.ending == "missed" and model.joint == collapse.joint
+    :overloaded(collapse) => expect model.ending == "tipped" and model.joint == collapse.joint
+    :fed => expect model.ending == "clean"
   }
 }
 
@@ -174,4 +251,13 @@ test "so does a flawless one with a single greedy drop" {
   var slacks: [Slack; 14] = [0; 14]
   slacks[each(0..14)] = each(-1, -2, -3)
   compare_with_model(slacks)
+}
+
+test "so does every last drop under the towers that end near a lettuce" {
+  places = each(runs_out, stretches_to_a_clean_plate, tips_at_a_stretch, dares_not_stretch)
+  var model = Model {}
+  for x in places[..13] { model = model.after(x) }
+  for last in -230..-90 {
+    expect_same(banquet_after(places[..13] + [last]), model.after(last))
+  }
 }

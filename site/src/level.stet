@@ -3,6 +3,10 @@ import ./balance { Load, no_load }
 import ./turtle { Positive, Turtle }
 
 pub const banquet_lettuces = 18
+pub const longest_stretch = 3
+
+// How far the top turtle puts its neck out for a bite, in centimeters.
+pub type Stretch = Int where 0 <= it <= longest_stretch
 
 // `distance` is how far the tower has to lean for the top turtle's mouth to touch the lettuce. At a
 // banquet, each one hangs that much further than the last.
@@ -36,8 +40,8 @@ fn are_ever_larger(turtles: [Turtle]) -> Bool {
 }
 
 // A lettuce weighs on the tower at the top turtle's mouth, and not at its middle.
-pub fn lettuce_load(top: Turtle, weight: Size) -> Load {
-  Load { weight, moment: weight * top.mouth() }
+pub fn lettuce_load(top: Turtle, weight: Size, stretch: Stretch = 0) -> Load {
+  Load { weight, moment: weight * (top.mouth() + stretch) }
 }
 
 // The lean that reaches the next lettuce, once this many have been eaten.
@@ -52,10 +56,10 @@ pub fn Level.belly(self, eaten: Size) -> Load {
 }
 
 // The same, with the next lettuce in its mouth.
-pub fn Level.bite_after(self, eaten: Size) -> Load {
+pub fn Level.bite_after(self, eaten: Size, stretch: Stretch = 0) -> Load {
   claim result.weight == @belly(eaten).weight + @lettuce_weight
-  claim result.moment == @lettuce_weight * @turtles[0].mouth()
+  claim result.moment == @lettuce_weight * (@turtles[0].mouth() + stretch)
 
-  mouthful = lettuce_load(@turtles[0], @lettuce_weight)
+  mouthful = lettuce_load(@turtles[0], @lettuce_weight, stretch: stretch)
   Load { ..mouthful, weight: @belly(eaten).weight + mouthful.weight }
 }

@@ -1,7 +1,7 @@
 // A round as it unfolds in time. The rules settle a drop at once, and these phases act it out.
 import ./balance { Load, highest_failure, load_of, stands }
 import ./garden { Lettuce }
-import ./level { Level, banquet_lettuces }
+import ./level { Level, Stretch, banquet_lettuces }
 import ./round { Round }
 import ./stroll { Step, Stroll }
 import ./tower { Collapse, Footing, lean_of }
@@ -14,7 +14,9 @@ pub type Phase =
   | dropping(from: Step)
   | carrying  // The new turtle walks on, until the balance point is back under the crane.
   | lifting
+  | stretching  // The neck goes out, for a lettuce that's only just out of reach.
   | biting
+  | retracting  // The neck comes back in, with the lettuce.
   | swallowing
   | serving  // The moon lets down a banquet's next lettuce, and the tower is carried on.
   | ending   // The tower falls or doesn't, and the player gets a moment to watch.
@@ -25,7 +27,9 @@ table duration(phase: Phase) -> F64? {
   :dropping(_) => 0.16
   :carrying    => 0.8
   :lifting     => 0.9
+  :stretching  => 0.8
   :biting      => 0.7
+  :retracting  => 0.3
   :swallowing  => 0.3
   :serving     => 0.5
   :ending      => ending_seconds
@@ -52,13 +56,14 @@ pub type Play {
   claim if @phase is not :ending | :over { @eaten < banquet_lettuces }
   // A turtle only strolls while the round can take another drop.
   claim if @phase is :strolling | :lifting { @round.outcome == :building }
+  claim if @phase is :stretching | :retracting { @round.stretch_after(@eaten) > 0 }
   // A tower that missed is never carried, only a lettuce that's reached is bitten, only a
   // banquet's is swallowed, and no round is cut short.
   claim if @phase is :carrying | :serving { @round.outcome is not :missed(_) }
-  claim if @phase is :biting | :swallowing {
+  claim if @phase is :stretching | :biting | :retracting | :swallowing {
     @eaten < @round.eaten or @round.outcome is :fed | :overloaded(_)
   }
-  claim if @phase is :swallowing | :serving { @round.level.is_banquet }
+  claim if @phase is :retracting | :swallowing | :serving { @round.level.is_banquet }
   claim if @phase is :ending | :over { @round.outcome != :building }
   // Whatever is done to a play, its level and pace stay, and no earlier placement shifts.
   claim every method {
@@ -190,7 +195,13 @@ pub fn Play.advance(edit self, seconds: F64) -> Bool {
 
   // The count goes up one at a time, and only by a bite and then a swallow.
   claim @eaten == old @eaten or (result and old @phase == :swallowing and @eaten == old @eaten + 1)
-  claim if result and @phase == :swallowing { old @phase == :biting }
+  claim if result and @phase == :swallowing {
+    old @phase == if @stretch() > 0 { :retracting } else { :biting }
+  }
+
+  // A neck that stretches goes out before its bite, and comes in only after it.
+  claim if result and @phase == :biting { (old @phase == :stretching) == (@stretch() > 0) }
+  claim if result and @phase == :retracting { old @phase == :biting }
 
   @seconds += seconds
   if @seconds < (duration(@phase) else return false) { return false }
@@ -205,11 +216,15 @@ fn Play.next_phase(self) -> Phase {
   match (@phase, @round.outcome) {
     (:dropping(_), :missed(_)) => :ending
     (:dropping(_), _) => :carrying
+    (:carrying | :serving, _) if @stretch() > 0 => :stretching
     (:carrying | :serving, _) if @gap() == 0 => :biting
     (:carrying | :serving, :building) => :lifting
     (:carrying | :serving, _) => :ending
     (:lifting, _) => :strolling
-    (:biting, _) => if @can_swallow() { :swallowing } else { :ending }
+    (:stretching, _) => :biting
+    (:biting, _) if not @can_swallow() => :ending
+    (:biting, _) => if @stretch() > 0 { :retracting } else { :swallowing }
+    (:retracting, _) => :swallowing
     (:swallowing, _) if @eaten < @round.eaten and @eaten + 1 < banquet_lettuces => :serving
     (:swallowing, _) => :ending
     else => :over
@@ -218,11 +233,15 @@ fn Play.next_phase(self) -> Phase {
 
 // Whether the lettuce that's been bitten goes down. The tower may still fall once it has.
 fn Play.can_swallow(self) -> Bool {
+  bite = @round.level.bite_after(@eaten, stretch: @stretch())
   @round.level.is_banquet
     and (@eaten < @round.eaten
       or @round.outcome == :fed
-      or highest_failure(@round.tower.stack, @round.next_bite()) is none)
+      or highest_failure(@round.tower.stack, bite) is none)
 }
+
+// How far the neck goes out for the lettuce that's in sight.
+pub fn Play.stretch(self) -> Stretch { @round.stretch_after(@eaten) }
 
 // The way to the lettuce that's in sight, which the round may have eaten already.
 pub fn Play.gap(self) -> Int {
@@ -232,6 +251,7 @@ pub fn Play.gap(self) -> Int {
         == (@eaten + 1) * @round.level.distance
   }
 
+  if @stretch() > 0 and @phase is :dropping(_) | :carrying | :serving { return @stretch() }
   if @eaten < @round.eaten { 0 } else { @round.gap() }
 }
 
@@ -250,9 +270,22 @@ pub fn Play.has_bitten(self) -> Bool {
   // fall.
   spec has_reached = @eaten < @round.eaten or @round.gap() == 0
   claim if result { has_reached }
-  claim if @phase is :biting | :swallowing | :ending | :over and has_reached { result }
+  claim if @phase is :biting | :retracting | :swallowing | :ending | :over and has_reached {
+    result
+  }
 
-  @phase is :biting | :swallowing | :ending | :over and @gap() == 0
+  @phase is :biting | :retracting | :swallowing | :ending | :over and @gap() == 0
+}
+
+// How much of its stretch the neck is out by, from 0 to 1. It stays out if the bite tips the tower.
+pub fn Play.extension(self) -> F64 {
+  match @phase {
+    :stretching => @progress()
+    :biting => 1.0
+    :retracting => 1.0 - @progress()
+    :ending | :over if not @can_swallow() => 1.0
+    else => 0.0
+  }
 }
 
 // How far a bitten lettuce has gone from the mouth to the middle, from 0 to 1.

@@ -1,7 +1,8 @@
 import time { Date }
 import ./aims { is_time_to_press, plain_aims }
 import ./banquets {
-  clean_plate, press_at, runs_out, tips_at_the_eighth, tips_backward, banquet_after,
+  clean_plate, press_at, runs_out, tips_at_the_eighth, tips_backward, banquet_after, runs_out_at,
+  stretches_to_a_clean_plate, tips_at_a_stretch,
 }
 import ./garden
 import ./scene
@@ -220,4 +221,46 @@ test "a tower that a swallow tips falls after that swallow, which isn't counted"
   var play = Play { round: banquet_after(tips_backward), pace: 1.0, phase: :carrying }
   expect act_out(edit play) == [(:biting, 0), (:swallowing, 0), (:ending, 0), (:over, 0)]
   expect play.gulp() == 1.0
+}
+
+test "a stretch comes after the usual bites, and the neck is back in before the swallow" {
+  var play = play_for(garden.banquet)
+  press_at(edit play, runs_out_at(-178))
+  expect act_out(edit play) == [
+    (:carrying, 13), (:biting, 13), (:swallowing, 13), (:serving, 14), (:biting, 14),
+    (:swallowing, 14), (:serving, 15), (:stretching, 15), (:biting, 15), (:retracting, 15),
+    (:swallowing, 15), (:serving, 16), (:ending, 16), (:over, 16),
+  ]
+  expect not play.has_bitten() and play.gap() == 13
+}
+
+test "a stretch may be all that the last drop brings" {
+  var play = Play {
+    round: banquet_after(runs_out_at(-140)),
+    pace: 1.0,
+    phase: :carrying,
+    eaten: 13,
+  }
+
+  expect play.gap() == 1
+  expect act_out(edit play).map(act => act.0)
+    == [:stretching, :biting, :retracting, :swallowing, :serving, :ending, :over]
+}
+
+test "a stretch for the eighteenth ends with its swallow" {
+  var play = play_for(garden.banquet)
+  press_at(edit play, stretches_to_a_clean_plate)
+  acts = act_out(edit play)
+  expect acts[acts.size - 6..] == [
+    (:stretching, 17), (:biting, 17), (:retracting, 17), (:swallowing, 17), (:ending, 18),
+    (:over, 18),
+  ]
+}
+
+test "a stretch that tips the tower leaves the neck out, and the lettuce in the mouth" {
+  var play = play_for(garden.banquet)
+  press_at(edit play, tips_at_a_stretch)
+  acts = act_out(edit play)
+  expect acts[acts.size - 4..] == [(:stretching, 15), (:biting, 15), (:ending, 15), (:over, 15)]
+  expect play.has_bitten() and play.gulp() == 0.0 and play.extension() == 1.0
 }

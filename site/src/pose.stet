@@ -13,6 +13,7 @@ pub data Pose {
   facing: F64 = 1.0,
   mood: Mood = :calm,
   is_on_foot: Bool = false,
+  neck: F64 = 0.0,       // How far it's stretched, in centimeters.
   tuck: F64 = 0.0,       // How far its legs are drawn in, from 0 to 1.
   parachute: F64 = 0.0,  // How far it has opened, from 0 to 1.
 }

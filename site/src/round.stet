@@ -1,6 +1,6 @@
 // One try for a lettuce or a banquet, from the lone turtle to the last bite or the fall.
 import ./balance { Load, balances, balances_with, highest_failure, load_of, stands }
-import ./level { Level, banquet_lettuces }
+import ./level { Level, Stretch, banquet_lettuces }
 import ./tower { Collapse, Footing, Tower, collapse_of, lean_of }
 import ./turtle { Placed, Turtle }
 
@@ -16,6 +16,7 @@ pub type Round {
   pub readonly tower: Tower,
   pub readonly eaten: Size = 0,  // A single lettuce stays in the mouth, and isn't counted.
   pub readonly outcome: Outcome,
+  pub readonly stretch: Stretch = 0,  // How far the neck went out for the round's last bite.
 }
   // The tower is made of the level's turtles, in their order.
   claim @tower.stack.size <= @level.turtles.size
@@ -28,9 +29,15 @@ pub type Round {
     @eaten == 0
   }
   // The outcome tells the truth about the tower.
-  claim is_true_of(@outcome, @tower, @level, @eaten)
+  claim is_true_of(@outcome, @tower, @level, @eaten, @stretch)
 
-spec fn is_true_of(outcome: Outcome, tower: Tower, level: Level, eaten: Size) -> Bool {
+spec fn is_true_of(
+  outcome: Outcome,
+  tower: Tower,
+  level: Level,
+  eaten: Size,
+  stretch: Stretch,
+) -> Bool {
   reaches = reaches_next(tower.stack, level, eaten)
   has_turtles_left = tower.stack.size < level.turtles.size
   match outcome {
@@ -38,9 +45,9 @@ spec fn is_true_of(outcome: Outcome, tower: Tower, level: Level, eaten: Size) ->
     :missed(collapse) => not reaches and has_turtles_left and is_miss_of(collapse, tower, level)
     :short => not reaches and not has_turtles_left
     :overloaded(collapse) => {
-      bite = level.bite_after(eaten)
+      bite = level.bite_after(eaten, stretch: stretch)
       last_straw = if stands(tower.stack, bite) { level.belly(eaten + 1) } else { bite }
-      reaches
+      (reaches or stretch > 0)
         and not holds_next(tower.stack, level, eaten)
         and collapse.stack == tower.stack
         and collapse.extra == last_straw
@@ -115,7 +122,13 @@ pub fn Round.gap(self) -> Int {
   // There's no way left to go just when the round has ended with a bite.
   claim (result == 0) == (@outcome is :fed | :overloaded(_))
 
-  if @outcome == :fed { 0 } else { max(@level.distance_after(@eaten) - @tower.lean(), 0) }
+  if @outcome is :fed | :overloaded(_) { 0 } else { @level.distance_after(@eaten) - @tower.lean() }
+}
+
+// How far the neck went out for the lettuce that came after this many.
+pub fn Round.stretch_after(self, eaten: Size) -> Stretch {
+  before_last_bite = if @outcome is :overloaded(_) { @eaten } else { @eaten - 1 }
+  if eaten == before_last_bite { @stretch } else { 0 }
 }
 
 // The turtles that aren't in the tower yet, with the next one first.
@@ -227,6 +240,21 @@ pub fn Round.drop(edit self, x: Int) {
   if @level.is_banquet and outcome is not :missed(_) {
     proof hold_follows_footing(old self, self, x)
   }
+
+  if @level.is_banquet and outcome == :short { @stretch_for_one_more() }
+}
+
+// Takes one last lettuce, if it's only just out of reach.
+fn Round.stretch_for_one_more(edit self) {
+  stretch = Stretch.of(@gap()) else return
+
+  // "Will hold" goes by bites with the neck in, and no stretch may break its promise.
+  tips = highest_failure(@tower.stack, @level.bite_after(@eaten, stretch: stretch)) is not none
+  if tips and @eaten < @will_hold() { return }
+
+  var tower = @tower, eaten = @eaten
+  outcome = eat_one(edit tower, edit eaten, @level, stretch) else :short
+  self = Round { ..self, tower, eaten, outcome, stretch }
 }
 
 // Eating doesn't change what a tower will hold, so only its new joint can.
@@ -256,7 +284,7 @@ fn eat(edit tower: Tower, edit eaten: Size, level: Level) -> Outcome {
   proved require tower.swallowed == level.belly(eaten)
   proved require if level.is_banquet { eaten < banquet_lettuces } else { eaten == 0 }
   claim tower.stack == old tower.stack and tower.swallowed == level.belly(eaten)
-  claim result is not :missed(_) and is_true_of(result, tower, level, eaten)
+  claim result is not :missed(_) and is_true_of(result, tower, level, eaten, 0)
   claim if level.is_banquet {
     old eaten <= eaten <= banquet_lettuces and (result == :fed) == (eaten == banquet_lettuces)
   } else {
@@ -268,14 +296,20 @@ fn eat(edit tower: Tower, edit eaten: Size, level: Level) -> Outcome {
   }
 
   while tower.lean() >= level.distance_after(eaten) {
-    if collapse_of(tower.stack, level.bite_after(eaten)) is some(fall) { return :overloaded(fall) }
-    if not level.is_banquet { return :fed }
-    if tower.swallow(level.lettuce_weight) is some(fall) { return :overloaded(fall) }
-    eaten += 1
-    if eaten == banquet_lettuces { return :fed }
+    if eat_one(edit tower, edit eaten, level, 0) is some(outcome) { return outcome }
   }
 
   if tower.stack.size < level.turtles.size { :building } else { :short }
+}
+
+// Bites the next lettuce, and swallows it at a banquet. Returns the outcome if that ends the round.
+fn eat_one(edit tower: Tower, edit eaten: Size, level: Level, stretch: Stretch) -> Outcome? {
+  bite = level.bite_after(eaten, stretch: stretch)
+  if collapse_of(tower.stack, bite) is some(fall) { return :overloaded(fall) }
+  if not level.is_banquet { return :fed }
+  if tower.swallow(level.lettuce_weight) is some(fall) { return :overloaded(fall) }
+  eaten += 1
+  if eaten == banquet_lettuces { :fed } else { none }
 }
 
 // No bite up to the number that was promised tips the tower, and none beyond it is ever eaten.

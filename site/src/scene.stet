@@ -21,11 +21,12 @@ pub fn scene_of(play: Play) -> Scene {
     :dropping(from) => dropping(play, from)
     :carrying => standing(play, ease(play.progress(), start: 0.2))
     :lifting => lifting(play)
-    :biting | :swallowing => standing(play, 1.0)
+    :stretching | :biting | :retracting | :swallowing => standing(play, 1.0)
     :serving => serving(play)
     :ending | :over => ending(play)
   }
 
+  scene.turtles[0].neck = F64(play.stretch()) * ease(play.extension())
   if play.since_ending() is none { show_strain(edit scene.turtles, play) }
   if play.has_bitten() { scene.turtles[0].mood = :happy }
   if play.round.outcome == :fed and play.has_bitten() and play.eaten == play.round.eaten {
@@ -106,10 +107,10 @@ fn dropping(play: Play, from: Step) -> Scene {
 }
 
 // The place that a tower is carried to, with this many eaten. It stops early if it gets to the
-// next.
+// next, or to where a stretch just will.
 fn carried_to(round: Round, eaten: Size) -> F64 {
   line = balance_point(round.tower.stack, round.level.belly(eaten))
-  max(line, -F64(round.level.distance_after(eaten)))
+  max(line, -F64(round.level.distance_after(eaten) - round.stretch_after(eaten)))
 }
 
 // The tower once it has been carried `part` of the way.

@@ -1,4 +1,7 @@
 import ./aims { Aims, LettuceIndex, is_time_to_press, plain_aims }
+import ./banquets {
+  dares_not_stretch, press_at, runs_out_at, stretches_to_a_clean_plate, tips_at_a_stretch,
+}
 import ./garden { Lettuce }
 import ./play { play_for }
 import ./pose { shell_height }
@@ -26,9 +29,47 @@ test "it's as true at a banquet, for any mix of drops" (plan: Aims) {
   watch(garden.banquet, plan)
 }
 
+test "it's as true through a stretch, however that ends" {
+  var play = play_for(garden.banquet)
+  press_at(
+    edit play,
+    each(
+      runs_out_at(-178),
+      stretches_to_a_clean_plate.list(),
+      tips_at_a_stretch.list(),
+      dares_not_stretch.list(),
+    ),
+  )
+  watch_rest(edit play, [:green])
+}
+
+test "only the top turtle's neck moves in a stretch, smoothly and by just the way that was left" {
+  (last, stretch) = each((-182, 1.0), (-180, 2.0), (-178, 3.0), (-176, 0.0))
+  var play = play_for(garden.banquet), longest = 0.0
+  press_at(edit play, runs_out_at(last))
+  while play.phase != :over {
+    (before, phase) = (scene_of(play).turtles, copy play.phase)
+    _ = play.advance(frame)
+    drawn = scene_of(play).turtles
+    expect (drawn[0].neck - before[0].neck).abs() < 0.3 and drawn[1..].all(pose => pose.neck == 0.0)
+    if play.phase is not :stretching | :biting | :retracting { expect drawn[0].neck == 0.0 }
+    if phase is :stretching | :retracting {
+      for i, pose in drawn { expect distance(pose, before[i]) < 1e-9 }
+    }
+
+    longest = max(longest, drawn[0].neck)
+  }
+
+  expect longest == stretch
+}
+
 // Plays a round to its end, and checks the picture at every frame.
 fn watch(lettuce: Lettuce, plan: Aims) {
   var play = play_for(lettuce)
+  watch_rest(edit play, plan)
+}
+
+fn watch_rest(edit play: Play, plan: Aims) {
   var last = scene_of(play).turtles
   var warnings = List<Footing>()
   while play.phase != :over {
@@ -106,10 +147,13 @@ fn check_diners(play: Play) {
   }
 
   if play.phase != :serving { expect scene.distance == 10.0 * F64(play.eaten + 1) }
-  expect if play.has_bitten() {
-    top.is_near(scene.distance, 0.001)
+  reach = top + scene.turtles[0].neck
+  expect if play.phase is :retracting | :swallowing {
+    (top + F64(play.stretch())).is_near(scene.distance, 0.001)
+  } else if play.has_bitten() {
+    reach.is_near(scene.distance, 0.001)
   } else {
-    top < scene.distance + 0.001
+    reach < scene.distance + 0.001
   }
 }
 

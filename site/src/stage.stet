@@ -69,7 +69,7 @@ view Angler() {
 view Mouthful() {
   top = game.current.round.level.turtles[0]
   gulp = game.current.gulp()
-  x = mix(F64(top.mouth()) + lettuce_radius, F64(top.size), gulp)
+  x = mix(F64(top.mouth()) + @moment.turtles[0].neck + lettuce_radius, F64(top.size), gulp)
 
   <g transform="scale({10.0 / F64(top.size)}) translate({x} -3) scale({1.0 - gulp})">
     <g class="mouthful"><LettuceArt hue={game.lettuce.hue}/></g>
@@ -78,7 +78,7 @@ view Mouthful() {
 
 view Reactions() {
   play = game.current
-  is_dining = play.round.level.is_banquet and play.phase is :biting | :swallowing | :serving
+  is_dining = play.round.level.is_banquet and play.phase is :stretching | :biting | :retracting | :swallowing | :serving
 
   if (is_dining or play.phase is :carrying | :lifting) and play.landing is some(landing) {
     <LandingNote landing={landing} scale={@sky_scale}/>

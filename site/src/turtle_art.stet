@@ -21,7 +21,7 @@ pub view TurtleArt(pose: Pose, children: view()) {
     <g transform="scale({pose.facing} 1)">
       <path class="skin" d="M-9 -2.4Q-12 -1.6 -13.4 -3Q-12.6 0 -8 -.2Z"/>
       <Legs pose={pose}/>
-      <Head mood={pose.mood} scale={0.84 + 0.34 / (scale * scale)}/>
+      <Head mood={pose.mood} neck={pose.neck / scale} scale={0.84 + 0.34 / (scale * scale)}/>
     </g>
     <Shell breed={turtle.breed} height={height} flat={flat}/>
     <text class="weight" y={-0.5 * height - 0.1}>"{turtle.weight.with_commas()}"</text>
@@ -61,9 +61,10 @@ view Leg(x: F64, angle: F64) {
   </g>
 }
 
-// Smaller turtles have bigger heads for their size, which is what `scale` is for.
-view Head(mood: Mood, scale: F64) {
-  <g class="head {mood.name}" transform="translate(9 -1.4) scale({scale})">
+// Smaller turtles have bigger heads for their size, which is what `scale` is for. The neck is
+// long enough that its root stays under the shell at a full stretch.
+view Head(mood: Mood, neck: F64, scale: F64) {
+  <g class="head {mood.name}" transform="translate({9.0 + neck} -1.4) scale({scale})">
     <path
       class="skin"
       d="M-3 -1.2Q0 -1 .3 -3A2.9 2.7 0 0 1 5.3 -4.2Q7 -2.6 5.9 -1.1Q5 0 3.2 -.1Q1.6 1.5 -3 1.2Z"
