@@ -145,10 +145,10 @@ fn Round.next_at(self, x: Int) -> Placed {
 }
 
 // Whether a joint would bear the next lettuce after this many, both bitten and swallowed.
-pub fn bears_next(above: [Placed], under: Placed, level: Level, eaten: Size) -> Bool {
-  claim result == joint_holds_next(above, under, level, eaten)
+pub fn bears_next(above: [Placed], under: Placed, level: Level, eaten: Size, stretch: Stretch = 0) -> Bool {
+  claim if stretch == 0 { result == joint_holds_next(above, under, level, eaten) }
 
-  load_of(above, level.bite_after(eaten)).rests_on(under)
+  load_of(above, level.bite_after(eaten, stretch: stretch)).rests_on(under)
     and load_of(above, level.belly(eaten + 1)).rests_on(under)
 }
 

@@ -168,7 +168,7 @@ fn ending(play: Play) -> Scene {
 fn show_strain(edit turtles: [Pose], play: Play) {
   (stack, level) = (play.round.tower.stack, play.round.level)
   for joint in 1..stack.size {
-    if not bears_next(stack[..joint], stack[joint], level, play.eaten) {
+    if not bears_next(stack[..joint], stack[joint], level, play.eaten, stretch: play.stretch()) {
       turtles[joint].mood = :nervous
     }
   }

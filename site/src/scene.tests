@@ -132,8 +132,9 @@ fn check_diners(play: Play) {
   // A turtle sweats just if the next lettuce would tip its joint, at the mouth or at the middle.
   var weight: Int = play.eaten + 1, moment = 0
   for i, placed in stack {
-    is_borne =
-      [15, 0].all(at => (moment + at - placed.x * weight).abs() <= placed.turtle.half_flat * weight)
+    is_borne = [15 + play.stretch(), 0].all(
+      at => (moment + at - placed.x * weight).abs() <= placed.turtle.half_flat * weight
+    )
     expect (scene.turtles[i].mood == :nervous) == (i > 0 and not is_borne)
     weight += placed.turtle.weight
     moment += placed.turtle.weight * placed.x
@@ -225,4 +226,18 @@ test "at a banquet, the first bite may stripe the front of a flat and the last s
   round.drop(6)
   expect stripes_of(round).front.is_near((48.0 + 15.0) / 13.0 - 4.0, 1e-9)
   expect stripes_of(round).back.is_near(4.0 - 48.0 / 30.0, 1e-9)
+}
+
+test "a turtle sweats for a stretched bite once it's the next, and not for one that isn't tried" {
+  (places, expected) = each((tips_at_a_stretch, [12, 33].list()), (dares_not_stretch, List<Int>()))
+  var play = play_for(garden.banquet)
+  press_at(edit play, places)
+  while play.since_ending() is none {
+    sweating: List<Int> =
+      scene_of(play).turtles.filter(pose => pose.mood == :nervous).map(pose => pose.turtle.weight)
+    expect if play.eaten < 15 { sweating.is_empty() } else { sweating == expected }
+    _ = play.advance(frame)
+  }
+
+  expect play.eaten == 15
 }
