@@ -1,15 +1,12 @@
 // The banquet, as the page shows it.
-import test_tabs { BrowserTab, becomes_true, css }
+import test_tabs { becomes_true, css }
 import ./banquets { clean_plate, misses_after_one, runs_out, tips_at_the_eighth, tips_at_the_first }
 import ./player {
-  choose, drop_at, open_banquet, open_game, place_by_selector, place_of, play_at, wait_for_turn,
+  card, choose, dashboard, drop_at, open_banquet, open_game, place_by_selector, place_of, play_at,
+  wait_for_turn,
 }
 
 with test_tabs
-
-fn dashboard(tab: BrowserTab) -> List<Text> { tab.texts(css("footer span")) }
-
-fn card(tab: BrowserTab) -> List<Text> { tab.texts(css("#verdict, #detail")) }
 
 test "the banquet comes after the salad, and begins with nothing eaten" {
   tab = open_game()

@@ -40,6 +40,11 @@ pub view Help(on.close) {
       "the green keeps that number, and one on the stripes lowers it. There are no stars, and your "
       "score is the number eaten."
     </p>
+    <p>
+      "After the banquet's last turtle, the top one stretches its neck up to 3 cm for one more "
+      "lettuce, which weighs that much further out. It won't if that would tip the tower with a "
+      "lettuce that “Will hold” has promised."
+    </p>
     <shortcuts.Sheet commands={keys.commands} class="wide-only"/>
   </Panel>
 }

@@ -48,6 +48,10 @@ pub fn play_at(tab: BrowserTab, places: [Int]) {
   wait_for_turn(tab)
 }
 
+pub fn dashboard(tab: BrowserTab) -> List<Text> { tab.texts(css("footer span")) }
+
+pub fn card(tab: BrowserTab) -> List<Text> { tab.texts(css("#verdict, #detail")) }
+
 // Waits for the round to end, and returns the title and the sentence on its card.
 pub fn read_result(tab: BrowserTab) -> List<Text> {
   wait(3200ms)
