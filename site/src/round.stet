@@ -28,6 +28,16 @@ pub type Round {
   } else {
     @eaten == 0
   }
+  // A stretch comes only after a banquet's last turtle, and is just as long as the way that was
+  // left.
+  claim if @stretch > 0 {
+    earlier = if @outcome is :overloaded(_) { @eaten } else { @eaten - 1 }
+    @level.is_banquet
+      and @tower.stack.size == @level.turtles.size
+      and @stretch <= 3
+      and earlier >= 0
+      and lean_of(@tower.stack, @level.belly(earlier)) + @stretch == (earlier + 1) * @level.distance
+  }
   // The outcome tells the truth about the tower.
   claim is_true_of(@outcome, @tower, @level, @eaten, @stretch)
 
@@ -58,7 +68,9 @@ spec fn is_true_of(
 
 // With this many lettuces inside it, the tower leans as far as the next.
 spec fn reaches_next(stack: [Placed], level: Level, eaten: Size) -> Bool {
-  lean_of(stack, level.belly(eaten)) >= (eaten + 1) * level.distance
+  weight = level.belly(eaten).weight + stack.sum(placed => placed.turtle.weight)
+  moment = stack.sum(placed => placed.turtle.weight * placed.x)
+  -moment >= (eaten + 1) * level.distance * weight
 }
 
 // Every joint bears that next one in the mouth, and again once it's swallowed.
@@ -145,7 +157,13 @@ fn Round.next_at(self, x: Int) -> Placed {
 }
 
 // Whether a joint would bear the next lettuce after this many, both bitten and swallowed.
-pub fn bears_next(above: [Placed], under: Placed, level: Level, eaten: Size, stretch: Stretch = 0) -> Bool {
+pub fn bears_next(
+  above: [Placed],
+  under: Placed,
+  level: Level,
+  eaten: Size,
+  stretch: Stretch = 0,
+) -> Bool {
   claim if stretch == 0 { result == joint_holds_next(above, under, level, eaten) }
 
   load_of(above, level.bite_after(eaten, stretch: stretch)).rests_on(under)
@@ -208,10 +226,33 @@ pub fn Round.drop(edit self, x: Int) {
   // A miss is shown where it happened.
   claim if @outcome is :missed(collapse) { collapse.stack == before + [under] }
 
-  // It eats only what it reaches and holds. The outcome says why it ate no more.
+  // It eats only what it reaches and holds, and a stretch reaches only the last of them. The
+  // outcome says why it ate no more.
   claim @eaten >= old @eaten and if @outcome is :missed(_) { @eaten == old @eaten }
   claim every eaten in old @eaten..@eaten {
-    reaches_next(@tower.stack, @level, eaten) and holds_next(@tower.stack, @level, eaten)
+    is_stretched_for = @stretch > 0 and @outcome is :short | :fed and eaten == @eaten - 1
+    holds_next(@tower.stack, @level, eaten)
+      and if is_stretched_for {
+        stands(@tower.stack, @level.bite_after(eaten, stretch: @stretch))
+      } else {
+        reaches_next(@tower.stack, @level, eaten)
+      }
+  }
+
+  // A stretch never costs a lettuce: all that the tower reaches and holds without one are eaten.
+  claim if @level.is_banquet and @outcome is not :missed(_) {
+    every count in old @eaten..=banquet_lettuces {
+      if (every eaten in old @eaten..count {
+        reaches_next(@tower.stack, @level, eaten) and holds_next(@tower.stack, @level, eaten)
+      }) {
+        @eaten >= count
+      }
+    }
+  }
+
+  // A lettuce within 3 cm is left only if the tower was to hold it, and the stretch would tip it.
+  claim if @level.is_banquet and @outcome == :short and @stretch == 0 and @gap() <= 3 {
+    @eaten < @will_hold() and not stands(@tower.stack, @level.bite_after(@eaten, stretch: @gap()))
   }
 
   // The player's warning can be trusted. A tower falls at once just when its footing was off, and
@@ -237,24 +278,41 @@ pub fn Round.drop(edit self, x: Int) {
   }
 
   self = Round { ..self, tower, eaten, outcome }
+  if @level.is_banquet and outcome == :short { @stretch_for_one_more() }
   if @level.is_banquet and outcome is not :missed(_) {
     proof hold_follows_footing(old self, self, x)
   }
-
-  if @level.is_banquet and outcome == :short { @stretch_for_one_more() }
 }
 
 // Takes one last lettuce, if it's only just out of reach.
 fn Round.stretch_for_one_more(edit self) {
+  proved require @level.is_banquet and @outcome == :short and @stretch == 0
+
   stretch = Stretch.of(@gap()) else return
 
   // "Will hold" goes by bites with the neck in, and no stretch may break its promise.
   tips = highest_failure(@tower.stack, @level.bite_after(@eaten, stretch: stretch)) is not none
   if tips and @eaten < @will_hold() { return }
 
+  proof stretch_never_helps(@tower.stack, @level, @eaten, stretch)
+  proof swallow_brings_none_in_reach(@tower.stack, @level, @eaten)
   var tower = @tower, eaten = @eaten
   outcome = eat_one(edit tower, edit eaten, @level, stretch) else :short
   self = Round { ..self, tower, eaten, outcome, stretch }
+}
+
+// A tower that bears a lettuce both further out than the mouth and further in bears it there too.
+proof fn stretch_never_helps(stack: [Placed], level: Level, eaten: Size, stretch: Stretch) {
+  require level.is_banquet and eaten < banquet_lettuces
+  claim if stands(stack, level.bite_after(eaten, stretch: stretch))
+      and stands(stack, level.belly(eaten + 1)) {
+    holds_next(stack, level, eaten)
+  }
+}
+
+proof fn swallow_brings_none_in_reach(stack: [Placed], level: Level, eaten: Size) {
+  require stack.size >= 1 and eaten < banquet_lettuces and not reaches_next(stack, level, eaten)
+  claim not reaches_next(stack, level, eaten + 1)
 }
 
 // Eating doesn't change what a tower will hold, so only its new joint can.
@@ -296,9 +354,11 @@ fn eat(edit tower: Tower, edit eaten: Size, level: Level) -> Outcome {
   }
 
   while tower.lean() >= level.distance_after(eaten) {
+    prove reaches_next(tower.stack, level, eaten)
     if eat_one(edit tower, edit eaten, level, 0) is some(outcome) { return outcome }
   }
 
+  prove not reaches_next(tower.stack, level, eaten)
   if tower.stack.size < level.turtles.size { :building } else { :short }
 }
 

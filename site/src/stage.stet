@@ -78,7 +78,8 @@ view Mouthful() {
 
 view Reactions() {
   play = game.current
-  is_dining = play.round.level.is_banquet and play.phase is :stretching | :biting | :retracting | :swallowing | :serving
+  is_dining = play.round.level.is_banquet
+    and play.phase is :stretching | :biting | :retracting | :swallowing | :serving
 
   if (is_dining or play.phase is :carrying | :lifting) and play.landing is some(landing) {
     <LandingNote landing={landing} scale={@sky_scale}/>
