@@ -1,4 +1,5 @@
 import ./aims { Aim, Aims, is_time_to_press, plain_aims }
+import ./banquets { press_at, tips_at_a_stretch }
 import ./garden
 import ./play { play_for }
 import ./pose { Pose, shell_height }
@@ -67,6 +68,23 @@ test "in every round, whoever falls stays short of the right edge and of the top
   }
 
   expect parachutes_seen > 0
+}
+
+test "a lettuce at the end of a stretched neck stays short of the right edge, through a fall" {
+  var play = play_for(garden.banquet)
+  press_at(edit play, tips_at_a_stretch[..13] + [-176])
+  while (play.since_ending() else 0.0) < 5.0 {
+    _ = play.advance(frame)
+    scene = scene_of(play)
+    (top, camera) = (scene.turtles[0], Camera(scene, true))
+
+    // The lettuce's middle is 3 above the belly, and 7.5 beyond the mouth, as its far side is
+    // beyond that.
+    middle = top.x + (22.5 + top.neck) * top.tilt.cos() + 3.0 * top.tilt.sin()
+    expect middle + 7.5 < camera.right + camera.spill
+  }
+
+  expect scene_of(play).turtles[0].neck == 3.0
 }
 
 // A turtle's nose, and the rim, the shoulder and the crown of its parachute.
