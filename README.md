@@ -83,17 +83,20 @@ These hold for any turtles and any drops, short of numbers so large that they ov
 **Winning**
 
 - The gap is how much further the tower has to lean, and is 0 just when the round ends with a bite.
-- No round ends while it could take another drop. It ends with a bite exactly when the tower leans as far as the lettuce that's on offer. That the acting out gets to its end is only tested.
+- No round ends while it could take another drop. It ends with a bite exactly when the tower leans as far as the lettuce that's on offer, or else a stretch for that lettuce tips the tower or cleans the plate. That the acting out gets to its end is only tested.
 - Each star is given exactly when it's earned, and the count is of those stars.
 - Adding a round to the records leaves the better of its stars and the old best, and changes no other lettuce's. That the page adds the right round, under the right lettuce, and keeps the answer is only tested.
 - A salad's stars go under an id that has its date in it, and that no lettuce in the garden has.
 
 **The banquet**
 
-- A drop eats each lettuce in turn that the tower reaches, by its lean with those before it swallowed, and that it bears both bitten and swallowed. It stops only at one that's out of reach, at one that tips the tower, or after the 18th.
-- The tower bears every lettuce still to come up to "Will hold", and unless that's 18, it doesn't bear the one after. If a bite ends the round, the score is that number.
+- A drop eats each lettuce in turn that the tower reaches, by its lean with those before it swallowed, and that it bears both bitten and swallowed. It stops only at one that's out of reach, at one that tips the tower, or after the 18th. So a stretch never costs a lettuce.
+- A stretch is 3 cm at most, is just as long as the way that was left, and comes only once a banquet's last turtle has taken the tower. It brings one lettuce at most, which the tower has borne at the stretched mouth.
+- When the turtles run out with the next lettuce within 3 cm, there's a stretch, unless it would tip the tower and that lettuce is within "Will hold".
+- With the neck in, the tower bears every lettuce still to come up to "Will hold", and unless that's 18, it doesn't bear the one after. If a bite ends the round, stretched or not, the score is that number.
 - A drop that the bob called "shaky" lowers "Will hold". No other drop changes it, and nor does time passing.
 - The count that's acted out goes up only by one at a swallow, is never ahead of the score, and has caught up by the next drop or the end.
+- A stretch is acted out in order: the neck goes out, then comes the bite, and the neck comes in before any swallow. How it's drawn is only tested.
 - Adding a round to the best leaves the higher of the two, and only a banquet changes it. Adding a banquet to the stars changes nothing. That the page saves the best at the press, and when it says "A new best!", are only tested.
 - That the banquet has fourteen walkers, and lettuces of weight 1 at every 10 cm, is only tested.
 
@@ -112,6 +115,7 @@ These hold for any turtles and any drops, short of numbers so large that they ov
 No proof covers what's drawn or said.
 
 - Where the turtles are drawn, which of them sweat and which fall. That's checked at every frame, through drops at the front and the back, shaky ones and misses.
+- That a stretched neck meets the lettuce, while no turtle moves and "to go" says "Reached!"
 - That the flats, the green and the stripes are drawn where the rules have them, and that the bob shows the warning.
 - The dashboard, the advice, the notes on drops, the menu, the result and the notice of a new salad.
 - How far off each lettuce hangs, and how far a turtle's mouth reaches, which the proofs take as given.
