@@ -64,7 +64,7 @@ These were left open, so they were decided here:
 
 ## What's proved
 
-These hold for any turtles and any drops, short of numbers so large that they overflow, where the code panics.
+These hold for any turtles and any drops, short of numbers so large that they overflow, where the code panics. They're about the game's rules, and how the page shows them is only tested.
 
 **The tower**
 
@@ -76,14 +76,15 @@ These hold for any turtles and any drops, short of numbers so large that they ov
 
 - A press makes just one drop, and nothing else makes any. Which clicks, taps and keys count as a press is only tested.
 - A drop that stands adds the next turtle at the bottom, and moves no other. Time passing changes nothing in the tower, and nor does a press while a drop is being acted out.
-- The drop is within a centimeter of the walker, and is rounded in the direction of the plumb line, which may take it just past the line. That's to a thousandth of a centimeter, for places within 10 km. Working out where the walker and the line are is only tested.
-- The drop is at the place that the bob's warning was for, and the warning is right: "off" means a miss, and a tower can bear a single lettuce just when none of its drops was "shaky".
-- The gain that's noted for a drop is how much further the tower leans, before any swallow. It's perfect just when it's firm, and wouldn't have been a centimeter further on.
+- The walker's place is rounded by a centimeter at most, toward the plumb line or just past it. That's to a thousandth of a centimeter, for places within 10 km. Working out where the walker and the line are is only tested.
+- The bob on the plumb line warns of what a press would be: "firm" for the green, "shaky" for the stripes, or "off" the flat. The drop misses exactly when it was "off". In the garden or a salad, the tower bears the lettuce unless one of its drops was "shaky", and then it doesn't.
+- The gain that's noted for a drop is how much further the tower leans, before any swallow. A drop is "Perfect!" exactly when it's "firm", and wouldn't have been a centimeter nearer the front.
 
 **Winning**
 
-- The gap is how much further the tower has to lean, and is 0 just when the round ends with a bite.
-- No round ends while it could take another drop. It ends with a bite exactly when the tower leans as far as the lettuce that's on offer, or else a stretch for that lettuce tips the tower or cleans the plate. That the acting out gets to its end is only tested.
+- When "to go" gives a distance, that's how much further the tower has to lean. That it says "Reached!" only at the right times is only tested.
+- A round ends only with a miss, with the last turtle, or with a bite that tips the tower or takes the last lettuce. That the card then comes is only tested.
+- In the garden or a salad, the lettuce is bitten exactly when the tower leans as far as it.
 - Each star is given exactly when it's earned, and the count is of those stars.
 - Adding a round to the records leaves the better of its stars and the old best, and changes no other lettuce's. That the page adds the right round, under the right lettuce, and keeps the answer is only tested.
 - A salad's stars go under an id that has its date in it, and that no lettuce in the garden has.
@@ -93,17 +94,17 @@ These hold for any turtles and any drops, short of numbers so large that they ov
 - A drop eats each lettuce in turn that the tower reaches, by its lean with those before it swallowed, and that it bears both bitten and swallowed. It stops only at one that's out of reach, at one that tips the tower, or after the 18th. So a stretch never costs a lettuce.
 - A stretch is 3 cm at most, is just as long as the way that was left, and comes only once a banquet's last turtle has taken the tower. It brings one lettuce at most, which the tower has borne at the stretched mouth.
 - When the turtles run out with the next lettuce within 3 cm, there's a stretch, unless it would tip the tower and that lettuce is within "Will hold".
-- With the neck in, the tower bears every lettuce still to come up to "Will hold", and unless that's 18, it doesn't bear the one after. If a bite ends the round, stretched or not, the score is that number.
+- With the neck in, the tower bears every lettuce up to "Will hold". Unless that's 18, it doesn't bear the one after. If a bite ends the round, stretched or not, the score is that number.
 - A drop that the bob called "shaky" lowers "Will hold". No other drop changes it, and nor does time passing.
-- The count that's acted out goes up only by one at a swallow, is never ahead of the score, and has caught up by the next drop or the end.
-- A stretch is acted out in order: the neck goes out, then comes the bite, and the neck comes in before any swallow. How it's drawn is only tested.
+- "Eaten" is never ahead of the score, and has caught up by the next drop or the end. Between presses, it goes up only by one at a swallow. That a press leaves it alone is only tested.
+- If a stretch is acted out, the neck goes out, then comes the bite, and the neck comes in before any swallow. That each stretch is acted out, for the right lettuce and at its true length, is only tested.
 - Adding a round to the best leaves the higher of the two, and only a banquet changes it. Adding a banquet to the stars changes nothing. That the page saves the best at the press, and when it says "A new best!", are only tested.
 - That the banquet has fourteen walkers, and lettuces of weight 1 at every 10 cm, is only tested.
 
 **The levels**
 
 - In every lettuce's level, each turtle is larger and heavier than those before it, and its flat fits on its shell. Both are also checked at run time, whenever a level or a turtle is made.
-- Every play has one lettuce's breeds, weight and pace, and keeps them to its end. That it's the lettuce that was chosen, and that the turtles walk at that pace, is only tested.
+- Every round has one lettuce's breeds, weight and pace, and keeps them to its end. That it's the lettuce that was chosen, and that the turtles walk at that pace, is only tested.
 - A salad that's chosen or started again has the date that the calendar has just given. That this is the player's own date, that asking for a salad brings one, and which one the page opens with, are only tested.
 
 **The sound**
