@@ -1,4 +1,4 @@
-import test_tabs { BrowserTab, css, wait }
+import test_tabs { BoundingBox, BrowserTab, css, wait }
 import ./player { open_game, wait_for }
 import ./screens { Screen, go_to, has_just_dropped }
 
@@ -6,8 +6,8 @@ with test_tabs
 
 type Pointer = mouse | finger
 
-// Presses whatever is at this point of the window. A step has to name the layer that's on top.
-fn press_at(tab: BrowserTab, pointer: Pointer, x: F64, y: F64) {
+// Goes down on whatever is at this point of the window. A step has to name the layer that's on top.
+fn put_down(tab: BrowserTab, pointer: Pointer, x: F64, y: F64) {
   layers = [css("dialog"), css("[role=alert] button"), css("main")]
   top = layers.first_where(layer => tab.count(layer) > 0) else panic("the page is blank")
   corner = tab.bounding_box(top)
@@ -15,13 +15,57 @@ fn press_at(tab: BrowserTab, pointer: Pointer, x: F64, y: F64) {
     :mouse => {
       tab.point_at(top, x - corner.x, y - corner.y)
       tab.pointer_down()
-      tab.pointer_up()
     }
-    :finger => {
-      tab.finger_down(top, x - corner.x, y - corner.y)
-      tab.finger_up()
-    }
+    :finger => tab.finger_down(top, x - corner.x, y - corner.y)
   }
+}
+
+fn press_at(tab: BrowserTab, pointer: Pointer, x: F64, y: F64, held: Duration = 0ms) {
+  put_down(tab, pointer, x, y)
+  wait(held)
+  match pointer {
+    :mouse => tab.pointer_up()
+    :finger => tab.finger_up()
+  }
+}
+
+fn middle_of(box: BoundingBox) -> (F64, F64) { (box.x + box.width / 2.0, box.y + box.height / 2.0) }
+
+test "a slow double press on Try again doesn't lose the new round, and a later press drops" {
+  set_time_limit(120s)
+  (held, pause) = each((300ms, 250ms), (2s, 250ms), (300ms, 600ms))
+  tab = open_game()
+  go_to(tab, :lost)
+  (x, y) = middle_of(tab.bounding_box("Try again"))
+  press_at(tab, :mouse, x, y, held: held)
+  wait(pause)
+  expect tab.is_visible("6 turtles left") and not has_just_dropped(tab)
+  put_down(tab, :mouse, x, y)
+  expect has_just_dropped(tab) == (pause > 500ms)
+}
+
+test "a slow double tap on Banquet, or on the help's Close, drops nothing" {
+  set_time_limit(120s)
+  (screen, button, left) = each(
+    (Screen.menu, css(".dish", showing: "Banquet"), "14 turtles left"),
+    (Screen.help, css("dialog button"), "6 turtles left"),
+  )
+  tab = open_game()
+  go_to(tab, screen)
+  (x, y) = middle_of(tab.bounding_box(button))
+  press_at(tab, :finger, x, y, held: 300ms)
+  wait(250ms)
+  press_at(tab, :finger, x, y)
+  expect tab.is_visible(left) and not has_just_dropped(tab)
+}
+
+test "a screen reader's second bare click on Try again drops nothing" {
+  tab = open_game()
+  go_to(tab, :lost)
+  tab.fire_event("Try again", "click")
+  wait(150ms)
+  tab.fire_event("Drop the tower", "click")
+  expect not has_just_dropped(tab)
 }
 
 test "no button drops the tower, even if it's pressed twice" {
