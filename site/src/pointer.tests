@@ -68,51 +68,71 @@ test "a screen reader's second bare click on Try again drops nothing" {
   expect not has_just_dropped(tab)
 }
 
-test "no button drops the tower, even if it's pressed twice" {
+test "no button drops the tower, even if it's pressed twice, however long it's held" {
   set_time_limit(120s)
-  (screen, pointer) = (each(Screen.all), each(Pointer.all))
+  (screen, pointer, held) = (each(Screen.all), each(Pointer.all), each(0ms, 600ms))
   tab = open_game()
   go_to(tab, screen)
   for i, button in tab.bounding_boxes(css(screen.buttons)) {
     if i > 0 { go_to(tab, screen) }
+    (x, y) = middle_of(button)
     for _ in 0..2 {
-      press_at(tab, pointer, button.x + button.width / 2.0, button.y + button.height / 2.0)
+      press_at(tab, pointer, x, y, held: held)
       expect not has_just_dropped(tab)
       wait(150ms)
     }
   }
 }
 
-test "a second press outside a dialog is for the game only once half a second has passed" {
+test "a second press outside a dialog is for the game only half a second after the first let go" {
   set_time_limit(120s)
-  (pointer, pause) = (each(Pointer.all), each(50ms, 400ms, 600ms))
+  (pointer, held, pause) = (each(Pointer.all), each(0ms, 300ms, 2s), each(50ms, 400ms, 600ms))
   tab = open_game()
   tab.press("l")
-  press_at(tab, pointer, 100.0, 400.0)
+  press_at(tab, pointer, 100.0, 400.0, held: held)
   expect tab.count(css("dialog")) == 0 and not has_just_dropped(tab)
   wait(pause)
   press_at(tab, pointer, 100.0, 400.0)
   expect has_just_dropped(tab) == (pause > 500ms)
 }
 
+test "a press that's ignored doesn't put off the one that counts, wherever it lets go" {
+  set_time_limit(120s)
+  tab = open_game()
+  tab.click("Start again")
+  wait(400ms)
+  make(tab, each(Gesture.all))
+  wait(200ms)
+  expect not has_just_dropped(tab)
+  put_down(tab, :mouse, 600.0, 400.0)
+  expect has_just_dropped(tab)
+}
+
+test "a finger that rests on a button doesn't keep another from the game" {
+  tab = open_game()
+  tab.finger_down("Start again", 15.0, 15.0)
+  wait(600ms)
+  tab.finger_down("Drop the tower", 600.0, 400.0, finger: 2)
+  expect has_just_dropped(tab)
+}
+
 type Gesture = click | tap | bare_click | slide_off | two_fingers | interrupted_touch
 
-fn make(tab: BrowserTab, gesture: Gesture) {
-  drop = "Drop the tower"
+fn make(tab: BrowserTab, gesture: Gesture, target: Str = "Drop the tower") {
   match gesture {
-    :click => tab.click(drop)
-    :tap => tab.tap(drop)
-    :bare_click => tab.fire_event(drop, "click")
-    :slide_off => tab.drag(drop, "Sound")
+    :click => tab.click(target)
+    :tap => tab.tap(target)
+    :bare_click => tab.fire_event(target, "click")
+    :slide_off => tab.drag(target, "Sound")
     :two_fingers => {
       for finger in 1..=2 {
-        tab.finger_down(drop, 200.0 * F64(finger), 300.0, finger: finger)
+        tab.finger_down(target, 200.0 * F64(finger), 300.0, finger: finger)
       }
 
       for finger in 1..=2 { tab.finger_up(finger: finger) }
     }
     :interrupted_touch => {
-      tab.finger_down(drop, 200.0, 300.0)
+      tab.finger_down(target, 200.0, 300.0)
       tab.cancel_touch()
     }
   }
@@ -127,4 +147,17 @@ test "each gesture makes one drop, however the one before it ended" {
     make(tab, gesture)
     expect tab.texts(css(".left")) == ["{left} turtles left"]
   }
+}
+
+test "each gesture waits out the half second after a click or a tap on a button" {
+  set_time_limit(120s)
+  (first, pause) = (each(Gesture.click, :tap, :bare_click), each(400ms, 600ms))
+
+  // A bare click on a button looks like a key's, and a pointer needn't wait after that.
+  second = if first == :bare_click { first } else { each(Gesture.all) }
+  tab = open_game()
+  make(tab, first, target: "Start again")
+  wait(pause)
+  make(tab, second)
+  expect has_just_dropped(tab) == (pause > 500ms)
 }
