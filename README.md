@@ -30,7 +30,7 @@ SPEC.md leaves these open, so they were decided here:
 - **A turtle's place is rounded toward the plumb line,** so a flat that's drawn under the line is never a miss.
 - **A salad is that of the date on which its round starts,** by the player's own calendar, however the round is started. When starting again brings a different one, a brief notice says "A new day, a new salad." A menu that's left open past midnight still shows the old salad's figures, but serves the new one, with no notice.
 - **A salad's stars go to the date on which its round started.** A round that's under way at midnight goes on as it is, and its copied result keeps that date too.
-- **Pressing a button twice in quick succession never drops the tower.** For half a second after a click or a tap anywhere else, one on the game does nothing. For half a second after Space or Enter presses any other button, neither key drops the tower. A press that's ignored doesn't lengthen that time, and isn't made up later. A click from a screen reader or voice control may look like a key's, and then holds the keys off too.
+- **Pressing a button twice in quick succession never drops the tower.** For half a second after a click or a tap anywhere else, one on the game does nothing. That counts from when the mouse or the finger lets go, however long it was held. For half a second after Space or Enter presses any other button, neither key drops the tower. A press that's ignored doesn't lengthen that time, and isn't made up later. A click from a screen reader or voice control may look like a key's or a pointer's, so one on the game waits out both.
 - **The game is silent while the sound is off.** Turning it off cuts short whatever is playing.
 - **While the sound is on, the page asks for suspended audio to resume** whenever a finger or a pen lifts from the game, or a click or a key drops the tower. That also brings it back after an interruption, such as a call. A refusal shows no error, and never delays a drop.
 - **Saved stars that can't be read give a new game, with no notice.** One bad entry is enough. At the next win the old text is kept, under "records.unread".

@@ -72,7 +72,9 @@ view DropButton() {
       if event.button == 0 { @released_at = event.time_stamp }
       hear_lift(event)
     }
-    on.click={if not is_from_pointer(event) { game.press() }}
+    on.click={
+      if not is_from_pointer(event) and not double_press.is_bare_click_too_soon() { game.press() }
+    }
     on.keydown={
       if event.key is " " | "Enter" {
         event.prevent_default()

@@ -153,7 +153,7 @@ test "each gesture waits out the half second after a click or a tap on a button"
   set_time_limit(120s)
   (first, pause) = (each(Gesture.click, :tap, :bare_click), each(400ms, 600ms))
 
-  // A bare click on a button looks like a key's, and a pointer needn't wait after that.
+  // A bare click on a button may look like a key's, and a pointer needn't wait after that.
   second = if first == :bare_click { first } else { each(Gesture.all) }
   tab = open_game()
   make(tab, first, target: "Start again")
