@@ -1,15 +1,8 @@
-import test_tabs { BrowserTab, css }
+import test_tabs { css }
 import ./banquets { misses_after_one, tips_at_the_first }
-import ./player { choose, drop_at, open_banquet, open_game, play_at, stars_shown }
+import ./player { best_shown, choose, drop_at, open_banquet, open_game, play_at, stars_shown }
 
 with test_tabs
-
-fn best_shown(tab: BrowserTab) -> Text {
-  tab.click(css(".chooser"))
-  shown = tab.texts(css(".best"))[0]
-  tab.click("Close")
-  shown
-}
 
 test "a score is a new best once, and not when it's only matched" {
   set_time_limit(120s)

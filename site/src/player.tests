@@ -92,3 +92,10 @@ pub fn stars_shown(tab: BrowserTab) -> List<Int> {
   tab.click("Close")
   shown
 }
+
+pub fn best_shown(tab: BrowserTab) -> Text {
+  tab.click(css(".chooser"))
+  shown = tab.texts(css(".best"))[0]
+  tab.click("Close")
+  shown
+}
