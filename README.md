@@ -34,6 +34,8 @@ SPEC.md leaves these open, so they were decided here:
 - **The game is silent while the sound is off.** Turning it off cuts short whatever is playing.
 - **While the sound is on, the page asks for suspended audio to resume** whenever a finger or a pen lifts from the game, or a click or a key drops the tower. That also brings it back after an interruption, such as a call. A refusal shows no error, and never delays a drop.
 - **Saved stars that can't be read give a new game, with no notice.** One bad entry is enough. At the next win the old text is kept, under "records.unread".
+- **Whenever a round earns more than is really saved, it's saved, or there's a warning.** Each drop tries again, and warns again if that fails, as does the sound's switch. The warning stays until it's dismissed or the save has worked. No round lowers what's saved.
+- **What couldn't be saved still shows in the menu** until a reload. If another tab saves the stars or the best meanwhile, this one only warns about them until it's reloaded, so as not to erase that.
 - **There's no clock.** A turtle paces to and fro until you press.
 - **Nothing covers a weight in a standing tower.** A turtle draws its legs in as it lands on a shell.
 - **On a phone, the card leaves the bottom turtle in sight,** and no parachute leaves by the right edge.
@@ -145,4 +147,4 @@ It's all in site/src.
 
 player.tests plays the page for the page tests, screens.tests takes them to each screen, and aims.tests times presses for those that have no page. banquets.tests has the banquets that several tests play.
 
-It uses Stet's look, icons, dialog, shortcuts, tooltips and toasts. The button that drops the tower hears Space and Enter itself and not as a shortcut, since it has to act as the key goes down.
+It uses Stet's look, icons, dialog, shortcuts, tooltips and toasts. The button that drops the tower hears Space and Enter itself and not as a shortcut, since it has to act as the key goes down. The warning of a failed save is the page's own, since Stet's notice doesn't come back once it's dismissed, and a toast can't be taken back when a save works.

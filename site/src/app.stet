@@ -10,6 +10,7 @@ import ./menu { Menu }
 import ./play { Play, play_for }
 import ./result { Result }
 import ./round { Round }
+import ./saving
 import ./sky { Starfield }
 import ./sound
 import ./speaker { BrowserSpeaker, Speaker }
@@ -36,6 +37,7 @@ view Page() {
       <Menu on.choose={game.start(value)} on.close={game.close_dialog()}/>
     }
     if game.dialog == :help { <Help on.close={game.close_dialog()}/> }
+    <saving.Warning/>
     <toasts.ToastList/>
     <tooltips.Tooltips/>
   </main>

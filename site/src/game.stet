@@ -7,13 +7,14 @@ import ./best { Best }
 import ./garden { Lettuce }
 import ./play { play_for }
 import ./records { Records }
+import ./saving
 import ./sound
 
 // A hidden tab gets no frames, so a long gap between two counts as only this many milliseconds.
 const longest_frame = 50.0
 
-live saved = storage.slot("records", Records())
-live saved_best = storage.slot("banquet", Best())
+live saved = storage.slot("records", Records(), shows_notice: false)
+live saved_best = storage.slot("banquet", Best(), shows_notice: false)
 pub live best_score: Int = @saved_best.value.eaten
 
 pub var lettuce: Lettuce = @saved.value.first_unreached() else todays_salad()
@@ -41,15 +42,27 @@ task keep_time {
 // before the bite.
 pub fn press() {
   sound.wake()
+  if @current.phase != :strolling { return }
   @current.press()
-  if @current.round.stars().count() > best_stars(@lettuce) {
-    (id, round) = (copy @lettuce.id, copy @current.round)
-    @saved.change(it => it.add(id, round))
-  }
+  save_stars()
+  save_score()
+}
 
-  if @current.round.eaten > @best_score {
-    round = copy @current.round
+fn save_stars() {
+  (id, round) = (copy @lettuce.id, copy @current.round)
+  stored = saving.stored<Records>(:records) else Records()
+  if round.stars().count() > min(best_stars(@lettuce), stored.best(id)) {
+    @saved.change(it => it.add(id, round))
+    saving.report(:records, @saved.has_failed)
+  }
+}
+
+fn save_score() {
+  round = copy @current.round
+  stored = saving.stored<Best>(:banquet) else Best()
+  if round.eaten > min(@best_score, stored.eaten) {
     @saved_best.change(it => it.add(round))
+    saving.report(:banquet, @saved_best.has_failed)
   }
 }
 
