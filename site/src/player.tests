@@ -60,9 +60,10 @@ pub fn read_result(tab: BrowserTab) -> List<Text> {
 
 // Opens the page with fewer frames, which are enough to catch the tip of a slow turtle's flat. The
 // sound is off, since only Chromium can play it.
-pub fn open_game(zone: Str = "UTC") -> BrowserTab {
+pub fn open_game(zone: Str = "UTC", has_touch: Bool = false) -> BrowserTab {
   tab = open_blank_tab()
   tab.set_time_zone(zone)
+  if has_touch { tab.add_touch_screen() }
   tab.store(:local, "muted", "true")
   tab.set_frame_rate(30)
   tab.visit("/")
