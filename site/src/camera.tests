@@ -1,4 +1,4 @@
-import ./aims { Aim, Aims, is_time_to_press, plain_aims }
+import ./aims { Aim, Aims, LettuceIndex, is_time_to_press, plain_aims }
 import ./banquets { press_at, tips_at_a_stretch }
 import ./garden
 import ./play { play_for }
@@ -68,6 +68,35 @@ test "in every round, whoever falls stays short of the right edge and of the top
   }
 
   expect parachutes_seen > 0
+}
+
+test "when the card comes, all who stand are in the view box" {
+  set_time_limit(120s)
+  for lettuce in garden.lettuces + [garden.banquet] {
+    misses = List.filled_by(lettuce.breeds.size, n => List.filled(n, Aim.green) + [Aim.too_early])
+    for plan in plain_aims() { watch_card_come(lettuce, plan) }
+    for plan in misses { watch_card_come(lettuce, plan) }
+  }
+}
+
+test "they're in it for any mix of drops too" (index: LettuceIndex, plan: Aims) {
+  set_time_limit(120s)
+  watch_card_come(garden.lettuces[index], plan)
+}
+
+fn watch_card_come(lettuce: garden.Lettuce, plan: Aims) {
+  var play = play_for(lettuce)
+  while play.phase != :over {
+    if is_time_to_press(play, plan) { play.press() }
+    _ = play.advance(frame)
+  }
+
+  scene = scene_of(play)
+  camera = Camera(scene, play.round.level.is_banquet)
+  stack = play.collapse()?.stack else play.round.tower.stack
+  for pose in scene.turtles[(play.collapse()?.joint else 0)..stack.size] {
+    expect camera.left < pose.x - 1.36 * F64(pose.turtle.size)
+  }
 }
 
 test "a lettuce at the end of a stretched neck stays short of the right edge, through a fall" {

@@ -1,9 +1,18 @@
 // What the card and the advice must keep clear of, as Chromium lays them out.
 import test_tabs { BrowserTab, css }
-import ./banquets { clean_plate }
+import ./banquets { clean_plate, tips_at_the_eighth }
 import ./player { choose, drop_when, open_game, play_at, wait_for_turn }
 
 with test_tabs
+
+// The corners of what's supported, common screens, and the tighter side of each limit in the
+// styles.
+const supported_windows = [
+  (320, 548), (320, 1000), (359, 548), (360, 640), (374, 548), (375, 548), (390, 800), (464, 548),
+  (548, 548), (549, 548), (562, 561), (640, 360), (640, 480), (640, 481), (667, 375), (700, 560),
+  (700, 600), (704, 360), (768, 700), (800, 800), (801, 800), (844, 390), (1056, 481), (1056, 900),
+  (1280, 600), (1280, 800), (2560, 360), (2560, 2160),
+]
 
 fn open_round(name: Str, has_touch: Bool) -> BrowserTab {
   tab = open_game(has_touch: has_touch)
@@ -34,6 +43,18 @@ fn expect_clear_of_card(tab: BrowserTab, standing: Str, width: Int, height: Int)
   }
 }
 
+fn expect_card_fits_everywhere(tab: BrowserTab, standing: Str) {
+  for (width, height) in supported_windows {
+    expect_clear_of_card(tab, standing, width, height)
+
+    // It doesn't manage that by being cut short, or off the screen.
+    boxes = tab.bounding_boxes(css(".result, .result > *"))
+    floor = boxes[0].y + boxes[0].height
+    expect floor <= F64(height)
+    expect boxes.all(part => boxes[0].y <= part.y and part.y + part.height <= floor)
+  }
+}
+
 test "a win's card is clear of the tower and the toolbar, on small phones and in half a screen" {
   set_time_limit(300s)
   (name, weights) = each(("Little Gem", "150 68 31 14 8 4"), ("Romaine", "368 223 88 46 28 12 8 4"))
@@ -53,5 +74,30 @@ test "a clean plate's card is clear of the tower and the toolbar" {
   play_at(tab, clean_plate)
   expect tab.is_visible("A clean plate!")
   expect tab.texts(css("{turtles(14, 14)} .weight")) == ["276,068"]
-  expect_clear_of_card(tab, turtles(0, 14), 667, 375)
+  expect_card_fits_everywhere(tab, turtles(0, 14))
+}
+
+test "the tallest card is clear of what's left of a tower" {
+  set_time_limit(300s)
+  tab = open_round("Romaine", each(false, true))
+  play_on(tab, ["shaky", "firm", "firm", "firm", "firm", "firm", "firm"])
+  expect tab.is_visible("One bite too many") and tab.is_visible("Next: Lollo Rosso")
+  expect_card_fits_everywhere(tab, turtles(1, 7))
+}
+
+test "the wordiest card is clear of what's left of a banquet's tower" {
+  set_time_limit(300s)
+  tab = open_round("Banquet", true)
+  play_at(tab, tips_at_the_eighth)
+  expect tab.is_visible("One bite too many") and tab.is_visible("A new best!")
+  expect_card_fits_everywhere(tab, turtles(tab.count(css(".canopy")), 8))
+}
+
+test "a miss's card is clear of the turtle that was missed" {
+  set_time_limit(300s)
+  landings = each(0, 8)
+  tab = open_round("Iceberg", true)
+  play_on(tab, List.filled(landings, "firm") + ["off"])
+  expect tab.is_visible("Turtles overboard!")
+  expect_card_fits_everywhere(tab, turtles(landings + 1, landings + 1))
 }
