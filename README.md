@@ -38,7 +38,15 @@ SPEC.md leaves these open, so they were decided here:
 - **What couldn't be saved still shows in the menu** until a reload. If another tab saves the stars or the best meanwhile, this one only warns about them until it's reloaded, so as not to erase that.
 - **There's no clock.** A turtle paces to and fro until you press.
 - **Nothing covers a weight in a standing tower.** A turtle draws its legs in as it lands on a shell.
-- **On a phone, the card leaves the bottom turtle in sight,** and no parachute leaves by the right edge.
+- **On a phone, no parachute leaves by the right edge.**
+
+### Windows
+
+A supported window is at least 320 wide and 548 high, or at least 640 wide and 360 high, with or without a touch screen. In all of those:
+
+- The card is clear of each weight in a standing tower, the bottom turtle and the buttons along the top. The picture moves up or aside for it, and takes in a turtle that was missed. Those still waiting in line may be behind it.
+
+In a smaller window, or with larger text than usual, the card may cover the tower. It can still be read, though it may have to be scrolled.
 
 ### The banquet
 

@@ -21,6 +21,21 @@ main {
   overflow: clip;
   color: var(--cream);
   background: linear-gradient(#191545, #282063 55%, #120e30);
+
+  /* The card stays below the toolbar. In a wide window, it's this far along. */
+  --card-top: calc(3.4rem + clamp(2.15rem, 8vmin, 4.1rem));
+  --card-left: max(0.6rem, 50vw - 36rem);
+  --card-width: min(21rem, 54vw);
+}
+
+/* The title may take two lines here. */
+@media (orientation: portrait) {
+  main { --card-top: 7rem }
+}
+
+/* In a window that's too small to be supported, the card needs all the height that there is. */
+@media (height < 360px), (width < 640px) and (height < 548px) {
+  main { --card-top: 0.6rem }
 }
 
 dialog { width: min(32rem, 100vw - 1.5rem); border: 1px solid #ffffff2b; border-radius: 22px; color: var(--cream); background: #1c1640 }
@@ -40,8 +55,13 @@ dialog { width: min(32rem, 100vw - 1.5rem); border: 1px solid #ffffff2b; border-
   main:has(.result) .world { bottom: min(18.5rem, 55%) }
 }
 
+/* In a wide one, it starts where the card ends. */
+@media (orientation: landscape) {
+  main:has(.result) .world { left: min(var(--card-left) + var(--card-width), 60%) }
+}
+
 @media (prefers-reduced-motion: no-preference) {
-  .world { transition: bottom 0.4s ease }
+  .world { transition: inset 0.4s ease }
 }
 
 #drop {

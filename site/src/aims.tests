@@ -10,7 +10,7 @@ pub type Aim =
   | too_late   // A miss, once it has walked back too far.
 
 // One for each drop, and the last one stands for any further drops.
-pub type Aims = List<Aim> where 1 <= it.size <= 11
+pub type Aims = List<Aim> where 1 <= it.size <= 14
 
 pub type LettuceIndex = Int where 0 <= it <= 5
 

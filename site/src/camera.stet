@@ -1,5 +1,6 @@
 // The part of the world that has to be in sight. It grows with the tower, and a window of another
 // shape shows more around it.
+import ./pose { mix }
 import ./scene { Scene }
 
 // `top` and `bottom` are how far it reaches above and below the ground. `spill` is how much more
@@ -17,6 +18,10 @@ pub fn Camera.new(scene: Scene, is_banquet: Bool) -> Camera {
     left = -33.0 - room
     right = max(right, room)
   }
+
+  // The card may cover whatever is further left, and a walker may have been missed as it set out.
+  under = scene.turtles[scene.bottom]
+  left = mix(left, min(left, under.x - 1.4 * F64(under.turtle.size)), scene.ended)
 
   // This allows for a turtle's nose or parachute, and for a lettuce in the smallest one's mouth.
   var spill = 0.0

@@ -1,14 +1,14 @@
 /* The card keeps clear of the tower: beside it in a wide window, and under it in a tall one. */
 .result {
   position: absolute;
-  top: 50%;
-  left: max(1rem, 50% - 36rem);
+  top: var(--card-top);
+  left: var(--card-left);
   z-index: 2;
-  translate: 0 -68%;
+  translate: 0 max(0px, 50vh - 68% - var(--card-top));
   display: grid;
   gap: 0.8rem;
-  width: min(21rem, 42vw);
-  max-height: 70%;
+  width: var(--card-width);
+  max-height: calc(100% - var(--card-top) - 0.6rem);
   overflow-y: auto;
   padding: clamp(0.9rem, 3vh, 1.5rem);
   border: 1px solid #ffffff2b;
@@ -32,12 +32,18 @@ li { display: grid; justify-items: center; align-content: start; gap: 0.3rem; co
 .won .star { color: var(--shaky); fill: currentColor }
 
 @media (orientation: portrait) {
-  .result { inset: auto 0.75rem 0.75rem; translate: none; gap: 0.6rem; width: auto; max-width: 26rem; max-height: calc(100% - 1.5rem); margin-inline: auto; padding: 1rem }
+  .result { inset: auto 0.75rem 0.75rem; translate: none; gap: 0.6rem; width: auto; max-width: 26rem; margin-inline: auto; padding: 1rem }
   .star { width: 1.7rem; height: 1.7rem }
 }
 
+/* Where its lines would wrap, it's set smaller, so as to fit the room that the world leaves it. */
+@media (orientation: portrait) and (width < 23.4em) {
+  .result { gap: 0.5rem; padding: 0.75rem; font-size: clamp(0.85rem, 4.1vw, 1rem) }
+  h2 { font-size: 1.3rem }
+}
+
 @media (orientation: landscape) and (max-height: 560px) {
-  .result { top: auto; bottom: 0.6rem; left: 0.6rem; translate: none; gap: 0.4rem; max-height: calc(100% - 1.2rem); font-size: 0.85rem }
+  .result { top: auto; bottom: 0.6rem; translate: none; gap: 0.4rem; padding: 0.75rem; font-size: 0.85rem }
   .star { width: 1.4rem; height: 1.4rem }
 }
 

@@ -13,6 +13,8 @@ pub data Scene {
   lettuce: F64,  // The moon keeps its lettuce level with the top turtle, as near as it can.
   hook: F64,  // The height of the end of the crane's rope.
   distance: F64,  // The lean that would reach the lettuce, wherever the moon has got to with it.
+  bottom: Size = 0,  // Once the round has ended, the turtle that took the last drop, or was missed.
+  ended: F64 = 0.0,  // This goes from 0 to 1 as the round ends.
 }
 
 pub fn scene_of(play: Play) -> Scene {
@@ -154,9 +156,11 @@ fn ending(play: Play) -> Scene {
   }
 
   seconds = play.since_ending() else 0.0
+  scene.bottom = landed(play).size - 1
+  scene.ended = ease(seconds)
 
   // The crane has no more to lift, and winds in its rope.
-  scene.hook = mix(scene.hook, scene.summit + 32.0, ease(seconds))
+  scene.hook = mix(scene.hook, scene.summit + 32.0, scene.ended)
   if play.collapse() is some(collapse) {
     tumble(edit scene.turtles, collapse, seconds, edge_of_the_world)
   }

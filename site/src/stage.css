@@ -1,9 +1,10 @@
 /* The scenery spills out of this box, and fills the window behind the bars above and below it. */
 .stage { height: 100%; overflow: visible; user-select: none }
 
-/* A wide window has room to spare on the right, so its picture needn't give any up. */
+/* A wide window has room to spare on the right, so its picture needn't give any up. Beside
+   the card, it stays in the middle of the window, unless the view box would then be under the card. */
 @media (min-aspect-ratio: 5/4) {
-  .stage { min-width: 100% }
+  .stage { min-width: calc(200% - 100vw); max-width: max-content }
 }
 
 .firm-part { fill: var(--firm); stroke: var(--ink); stroke-width: 0.4 }
