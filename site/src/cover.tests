@@ -1,7 +1,7 @@
 // What the card and the advice must keep clear of, as Chromium lays them out.
-import test_tabs { BrowserTab, css }
+import test_tabs { BrowserTab, css, wait }
 import ./banquets { clean_plate, tips_at_the_eighth }
-import ./player { choose, drop_when, open_game, play_at, wait_for_turn }
+import ./player { choose, drop_at, drop_when, open_game, play_at, wait_for_turn }
 
 with test_tabs
 
@@ -100,4 +100,27 @@ test "a miss's card is clear of the turtle that was missed" {
   play_on(tab, List.filled(landings, "firm") + ["off"])
   expect tab.is_visible("Turtles overboard!")
   expect_card_fits_everywhere(tab, turtles(landings + 1, landings + 1))
+}
+
+fn expect_note_clear(tab: BrowserTab) {
+  note = tab.bounding_box(css(".landing"))
+  others = tab.bounding_boxes(css("h1, header button, footer > *, .weight, [role=alert]"))
+  expect not others.any(box => box.overlaps(note))
+}
+
+test "on a short phone, no text is over a banquet's notes for as long as they show" {
+  set_time_limit(600s)
+  tab = open_round("Banquet", true)
+  tab.resize(375, 548)
+  for i, place in clean_plate {
+    drop_at(tab, place)
+    tab.set_frame_rate(20)
+    wait(300ms)
+    note = tab.texts(css(".landing"))[0]
+    if i == 8 { expect note == "Perfect! +17 cm" }
+    while tab.count(css(".landing")) == 1 {
+      expect_note_clear(tab)
+      wait(200ms)
+    }
+  }
 }
