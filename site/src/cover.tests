@@ -124,3 +124,26 @@ test "on a short phone, no text is over a banquet's notes for as long as they sh
     }
   }
 }
+
+test "in every supported window, no text is over the note on any drop" {
+  set_time_limit(600s)
+
+  // These bring the longest advice, under small towers and tall ones, with a tally and without.
+  (name, footings) = each(
+    ("Little Gem", List.filled(3, "firm")),
+    ("Iceberg", ["shaky"] + List.filled(8, "firm")),
+    ("Banquet", List.filled(13, "firm")),
+  )
+  tab = open_round(name, true)
+
+  // The banquet then has the warning of a failed save too.
+  tab.set_storage_full(true)
+  for footing in footings {
+    drop_when(tab, footing)
+    wait(300ms)
+    for (width, height) in supported_windows {
+      tab.resize(width, height)
+      expect_note_clear(tab)
+    }
+  }
+}
