@@ -45,8 +45,9 @@ SPEC.md leaves these open, so they were decided here:
 A supported window is at least 320 wide and 548 high, or at least 640 wide and 360 high, with or without a touch screen. In all of those:
 
 - The card is clear of each weight in a standing tower, the bottom turtle and the buttons along the top. The picture moves up or aside for it, and takes in a turtle that was missed. Those still waiting in line may be behind it.
+- No other text overlaps the note on a drop, in any kind of round.
 
-In a smaller window, or with larger text than usual, the card may cover the tower. It can still be read, though it may have to be scrolled.
+In a smaller window, or with larger text than usual, the card may cover the tower, and the advice the note. The card can still be read, though it may have to be scrolled.
 
 ### The banquet
 

@@ -26,6 +26,12 @@ main {
   --card-top: calc(3.4rem + clamp(2.15rem, 8vmin, 4.1rem));
   --card-left: max(0.6rem, 50vw - 36rem);
   --card-width: min(21rem, 54vw);
+
+  /* The dashboard's rows, with the space around them, and the most lines that advice takes. */
+  --gauge-height: 3.1rem;
+  --tally-height: 0rem;
+  --advice-size: clamp(1rem, 2.6vmin, 1.3rem);
+  --advice-lines: 3;
 }
 
 /* The title may take two lines here. */
@@ -43,10 +49,28 @@ dialog { width: min(32rem, 100vw - 1.5rem); border: 1px solid #ffffff2b; border-
 .toasts { --toasts-inset: 4rem 1rem auto auto }
 .toast { color: var(--cream); background: #3a2f78 }
 
-.world { position: absolute; inset: 3.5rem 0 4.5rem }
+/* The world leaves room for the dashboard with its longest advice, so that it keeps still as the
+   advice changes. Only the strip that's below the note on a drop may go behind that. */
+.world {
+  --dashboard: calc(var(--gauge-height) + var(--tally-height) + var(--advice-lines) * 1.5 * var(--advice-size));
+  position: absolute;
+  inset: 3.5rem 0 max(4.5rem, var(--dashboard) - 3vh);
+}
+
+main:has(.tally) { --tally-height: 1.55rem }
+
+@media (min-width: 29em) {
+  main { --advice-lines: 2 }
+}
+
+@media (min-width: 66em), (min-width: 44em) and (max-height: 480px) {
+  main { --advice-lines: 1 }
+}
 
 @media (max-height: 480px) {
-  .world { inset: 1rem 0 2.5rem }
+  .world { inset: 1rem 0 max(2.5rem, var(--dashboard) - 3vh) }
+  main { --gauge-height: 1.8rem; --advice-size: 0.85rem }
+  main:has(.tally) { --tally-height: 0.95rem }
   main:has(.result) footer { display: none }
 }
 

@@ -1,3 +1,4 @@
+/* style.css adds up these heights, to keep the world above them. */
 footer {
   position: absolute;
   inset: auto 0 0;
@@ -10,7 +11,7 @@ footer {
   pointer-events: none;
 }
 
-.advice { margin: 0; font-size: clamp(1rem, 2.6vmin, 1.3rem); font-weight: 600; text-align: center; text-wrap: balance }
+.advice { margin: 0; font-size: var(--advice-size); line-height: 1.5; font-weight: 600; text-align: center; text-wrap: balance }
 
 .gauge {
   display: grid;
@@ -28,7 +29,7 @@ footer {
 
 @media (max-height: 480px) {
   footer { gap: 0.1rem; padding-bottom: 0.4rem }
-  .advice, .gauge, .tally { font-size: 0.85rem }
+  .gauge, .tally { font-size: 0.85rem }
 }
 
 progress { appearance: none; width: 100%; height: 0.6rem; border: 0; border-radius: 1rem; overflow: hidden; background: #ffffff2e }
