@@ -1,6 +1,6 @@
 #!/usr/bin/env python3
 """Tries the built page with the browser's text enlarged, which a page test has no step for."""
-import functools, http.server, json, os, shutil, subprocess, tempfile, threading, time
+import functools, http.server, itertools, json, os, shutil, subprocess, tempfile, threading, time
 
 
 class Files(http.server.SimpleHTTPRequestHandler):
@@ -43,7 +43,7 @@ class Tab:
         return self.ask(selector, "it.getBoundingClientRect().toJSON()")
 
     def wait_for(self, selector):
-        deadline = time.monotonic() + 60
+        deadline = time.monotonic() + 240
         while not self.boxes(selector):
             assert time.monotonic() < deadline, f"{selector} never came"
             time.sleep(0.01)
@@ -94,6 +94,52 @@ def the_help_can_be_opened_on_a_phone(tab):
             tab.wait_for("dialog[aria-label='How to play']")
 
 
+def each_window(tab):
+    """Phones, the corners of what's supported, and the widths at which the styles change."""
+    for text in [16, 18, 20, 24]:
+        limits = [round(ems * text) for ems in [16.25, 18, 22.5] if ems * text > 320]
+        tall = [(width, 548) for width in [320, 360, 549] + limits]
+        for width, height in tall + [(390, 800), (640, 360), (700, 600), (1280, 800)]:
+            tab.resize(width, height, text)
+            yield
+
+
+def expect_apart(tab, selector):
+    for a, b in itertools.combinations(tab.boxes(selector), 2):
+        assert (a["right"] <= b["left"] or b["right"] <= a["left"]
+                or a["bottom"] <= b["top"] or b["bottom"] <= a["top"]), \
+            f"two of {selector} overlap at {tab.window}"
+
+
+def both_bars_fit_with_any_text(tab):
+    for has_touch in [False, True]:
+        tab.open(has_touch)
+
+        # These have the longest names, and the tally.
+        for name in ["Butterhead", "Lollo Rosso", "Daily salad", "Banquet"]:
+            tab.choose(name)
+            for _ in each_window(tab):
+                expect_on_screen(tab, "h1, header button, .advice, footer span")
+                expect_apart(tab, "h1, header button, footer span")
+
+
+def the_tallest_card_can_be_read_with_any_text(tab):
+    tab.open(has_touch=True)
+    tab.choose("Butterhead")
+
+    # The page itself presses, as a busy machine might let the stripes go by.
+    tab.ask("main", """new MutationObserver(() => {
+        if (it.querySelector(".plumb.shaky")) it.querySelector("#drop").click()
+    }).observe(it, { subtree: true, attributeFilter: ["class"] })""")
+    tab.wait_for(".result")
+    assert tab.ask("#verdict", "it.textContent") == ["One bite too many"]
+    for _ in each_window(tab):
+        expect_on_screen(tab, ".result")
+        expect_apart(tab, ".result, header button")
+        assert tab.ask(".result", "it.scrollWidth <= it.clientWidth") == [True], \
+            f"the card is cut off at the side at {tab.window}"
+
+
 def run(*tests):
     files = functools.partial(Files, directory=os.environ["SITE"])
     server = http.server.ThreadingHTTPServer(("127.0.0.1", 0), files)
@@ -118,4 +164,8 @@ def run(*tests):
                 chromium.terminate()
 
 
-run(the_help_can_be_opened_on_a_phone)
+run(
+    the_help_can_be_opened_on_a_phone,
+    both_bars_fit_with_any_text,
+    the_tallest_card_can_be_read_with_any_text,
+)
