@@ -46,6 +46,7 @@ A supported window is at least 320 wide and 548 high, or at least 640 wide and 3
 
 - The card is clear of each weight in a standing tower, the bottom turtle and the buttons along the top. The picture moves up or aside for it, and takes in a turtle that was missed. Those still waiting in line may be behind it.
 - No other text overlaps the note on a drop, in any kind of round.
+- With text up to 24 px, all four buttons along the top are wholly on the screen, and don't overlap. On a narrow phone, the title, the three round buttons and the dashboard grow only as far as they fit.
 
 In a smaller window, or with larger text than usual, the card may cover the tower, and the advice the note. The card can still be read, though it may have to be scrolled.
 

@@ -32,6 +32,14 @@ footer {
   .gauge, .tally { font-size: 0.85rem }
 }
 
+/* Larger text is set only as large as a phone has room for. */
+@media (width < 16.25em) {
+  footer { padding-inline: 5vw }
+  .advice { font-size: 5.6vw }
+  .gauge, .tally { font-size: 5.2vw }
+  .gauge { grid-template-columns: 6.7em 1fr 6.7em; gap: 0.5em }
+}
+
 progress { appearance: none; width: 100%; height: 0.6rem; border: 0; border-radius: 1rem; overflow: hidden; background: #ffffff2e }
 progress::-webkit-progress-bar { height: 100%; background: none }
 progress::-webkit-progress-value { background: var(--firm); transition: inline-size 0.8s ease }

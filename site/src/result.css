@@ -42,13 +42,22 @@ li { display: grid; justify-items: center; align-content: start; gap: 0.3rem; co
   h2 { font-size: 1.3rem }
 }
 
+/* With larger text, a narrow card has no room for the stars side by side. */
+@media (width < 18em), (orientation: landscape) and (width < 32em) and (height > 21.25em) {
+  h2 { font-size: 1.1rem }
+  ul { grid-template-columns: auto; justify-content: center; gap: 0.2rem }
+  li { display: flex; align-items: center }
+  .star { width: 1.2rem; height: 1.2rem }
+  button { white-space: normal }
+}
+
 @media (orientation: landscape) and (max-height: 560px) {
   .result { top: auto; bottom: 0.6rem; translate: none; gap: 0.4rem; padding: 0.75rem; font-size: 0.85rem }
   .star { width: 1.4rem; height: 1.4rem }
 }
 
 /* With so little height, it's better to cover some of the tower than to have to scroll. */
-@media (orientation: landscape) and (max-height: 340px) {
+@media (orientation: landscape) and (max-height: 21.25em) {
   .result { width: min(21rem, 100% - 1.2rem) }
 }
 
