@@ -5,15 +5,11 @@ A stacking game for a spare minute. A crane holds one tiny turtle in the air, a 
 Tap, click or press Space when the plumb line is over the flat of the shell. The nearer the front, the further the tower leans. R starts again, L chooses a lettuce, M turns the sound on or off, and ? explains the rest. There are six lettuces, a daily salad and a banquet, and your best stars and score are kept in the browser.
 
     stet run --watch    # serves it at http://127.0.0.1:8080, and needs Node 22.15 or later
-    stet test           # some tests need Chromium
+    stet test           # some tests need Chromium, and --scripts adds one that needs Python too
     stet prove
     stet release        # writes the site to site/dist
 
 It's written in Stet, whose pages are experimental. It has only been tried in Chromium.
-
-## An open question
-
-**Should the top turtle stretch for a lettuce that only the stretch makes too heavy?** The stretch's ticket lets its bite tip the tower, but the banquet's says that no bite up to "Will hold" ever does. They clash when a tower would bear the lettuce with the neck in, and not with it out. "Will hold" must always be true, so there the turtle doesn't stretch, and it's "Out of turtles", within 3 cm of a lettuce. The score is the same either way. To see it, drop at -9, -18, -21, -27, -36, -49, -60, -63, -84, -100, -114, -130, -153 and -178.
 
 ## The rules
 
@@ -57,7 +53,7 @@ It's always the same: one tower, fourteen walkers, and 18 lettuces that weigh 1 
 - A lettuce that's reached weighs at the top turtle's mouth, and then at its middle for the rest of the round. It's eaten only if the tower stands both times. The next is judged by the new lean, so one drop may bring several bites.
 - A standing tower balances over every shell with all that it has swallowed, which counts in the plumb line and the lean too.
 - Once the last turtle has taken the tower, and every lettuce in reach is eaten, the next may be 1, 2 or 3 cm away. Then the top turtle stretches its neck by just that much, and bites. The lettuce weighs that much further out, until the neck comes back in and it's swallowed. It counts like any other.
-- A stretch brings one lettuce at most, and never costs one. There's none while a turtle is left, after a miss, or in the garden or a salad. Nor is there one that would tip the tower with a lettuce that "Will hold" has promised.
+- A stretch brings one lettuce at most, and never costs one. There's none while a turtle is left, after a miss, or in the garden or a salad. Nor is there one that would tip the tower with a lettuce that "Will hold" has promised, since that outranks the stretch.
 - "Will hold" is how many lettuces in all the tower would bear, up to 18. No bite up to that number tips it, and the bite after it does. A drop on the stripes lowers it, and nothing else changes it.
 - A turtle sweats when its joint won't bear the next lettuce.
 - The round ends with a miss, a bite too many, the last turtle or the last lettuce. The score is the number eaten.
@@ -135,7 +131,9 @@ No proof covers what's drawn or said.
 - That each lettuce in the garden, and each daily salad of 2027 and the next 365 days, can be won with three stars at 60 frames a second. For other salads, a random sample is tried against the rules alone.
 - That the banquet's plate can be cleaned at 60 frames a second. Its rules are also compared with a slow model.
 - That the salad goes by the player's own date, and that none comes twice in the ten years from 2027. By chance, a few have the same turtles as another.
-- The pointer, touch, the keys, pausing and saving.
+- The pointer, touch, the keys and pausing. Every button is pressed twice, briefly and slowly, by mouse and by finger.
+- Saving, and that whatever isn't saved brings a warning.
+- That the card is clear of the tower and the toolbar, and other text of the note on a drop, in 28 supported windows. That both bars and the tallest card fit with text up to 24 px. These go by the fonts of the machine that runs the tests, and a wider font may need more room.
 - That a landing is heard with the sound on, that turning it off cuts a sound short, and when the audio is asked to resume.
 - That no leg covers a weight, and that the card leaves the bottom turtle in sight, in an Iceberg and a banquet at 390 by 800. That a banquet's standing turtles stay in the picture, and that no round's parachutes leave by its right edge, is checked at every frame.
 - That the picture fits a phone, and that the cards and dialogs can be read in windows down to 320 by 200.
@@ -151,10 +149,10 @@ It's all in site/src.
 | turtle, balance, tower, level, round, records, best | The rules, and their claims |
 | garden | The lettuces, and how their levels are worked out |
 | stroll, play, pose, scene, tumble, camera, words | A round in time, where everything is drawn, and what's said. None has vars or views |
-| game, keys, double_press, sound, speaker | The page's state |
+| game, saving, keys, double_press, sound, speaker | The page's state |
 | stage, turtle_art, lettuce_art, land, sky, cheers | The picture |
 | app, toolbar, dashboard, result, menu, help, panel | The controls |
 
-player.tests plays the page for the page tests, screens.tests takes them to each screen, and aims.tests times presses for those that have no page. banquets.tests has the banquets that several tests play.
+player.tests plays the page for the page tests, screens.tests takes them to each screen, and aims.tests times presses for those that have no page. banquets.tests has the banquets that several tests play. test/large_text.py, at the project's top, drives Chromium itself, since a page test can't enlarge the text.
 
 It uses Stet's look, icons, dialog, shortcuts, tooltips and toasts. The button that drops the tower hears Space and Enter itself and not as a shortcut, since it has to act as the key goes down. The warning of a failed save is the page's own, since Stet's notice doesn't come back once it's dismissed, and a toast can't be taken back when a save works.
