@@ -70,6 +70,13 @@ These were left open, so they were decided here:
 - **The best is saved apart from the stars,** so neither is lost if the other can't be read. A best that can't be read counts as 0.
 - **Only the banquet's picture is widened for its walkers.** In other rounds, a large one may still set out partly beyond a phone's left edge.
 
+## Known limits
+
+- A browser that crashes just after a win may lose that win.
+- Holding two mouse buttons together until the next turtle strolls, and letting the left go first, drops the tower a second time.
+- R, L and M do nothing while the menu or the help is open. They may also do nothing with Shift, or on a keyboard without Latin letters, such as a Russian one.
+- Sound that's turned on during a drop may stay silent until the next drop.
+
 ## What's proved
 
 These hold for any turtles and any drops, short of numbers so large that they overflow, where the code panics. They're about the game's rules, and how the page shows them is only tested.
