@@ -1,6 +1,6 @@
 import test_tabs { css }
 import ./banquets { misses_after_one, tips_at_the_first }
-import ./player { best_shown, choose, drop_at, open_banquet, open_game, play_at, stars_shown }
+import ./player { best_shown, card, choose, drop_at, open_banquet, open_game, play_at, stars_shown }
 
 with test_tabs
 
@@ -57,4 +57,28 @@ test "a best that can't be read counts as none, and saving one leaves even unrea
   choose(tab, "Banquet")
   for place in [-9, -17] { drop_at(tab, place) }
   expect best_shown(tab) == "Best: 1 of 18" and tab.stored(:local, "records") == unread
+}
+
+test "a best that can't be read is beaten by any score, and its text is kept aside" {
+  tab = open_game()
+  tab.store(:local, "banquet", `{"eaten":19}`)
+  tab.reload()
+  choose(tab, "Banquet")
+  play_at(tab, misses_after_one)
+  expect card(tab)[1] == "You ate 1 of 18 lettuces." and tab.is_visible("A new best!")
+  expect tab.count(css(".toast, [role=alert]")) == 0
+  expect tab.stored(:local, "banquet") == `{"eaten":1}`
+  expect tab.stored(:local, "banquet.unread") == `{"eaten":19}`
+}
+
+test "a new best goes by the best when its round began, whatever another tab has saved since" {
+  set_time_limit(120s)
+  tab = open_banquet()
+  tab.store(:local, "banquet", `{"eaten":12}`)
+  play_at(tab, misses_after_one)
+  expect tab.is_visible("A new best!") and best_shown(tab) == "Best: 12 of 18"
+
+  tab.click("Play again")
+  play_at(tab, misses_after_one)
+  expect tab.is_visible("You ate 1 of 18 lettuces.") and not tab.is_visible("A new best!")
 }

@@ -13,6 +13,21 @@ fn open_with(saved: Str) -> BrowserTab {
   tab
 }
 
+test "the menu gives each lettuce's distance and weight in order, and the banquet's size" {
+  tab = open_game()
+  tab.press("l")
+  (names, figures) = (tab.texts(css(".dish strong")), tab.texts(css(".dish small")))
+  expect List.filled_by(6, i => "{names[i]}: {figures[i]}") == [
+    "Little Gem: 38 cm, weighs 0",
+    "Butterhead: 47 cm, weighs 1",
+    "Romaine: 59 cm, weighs 1",
+    "Lollo Rosso: 72 cm, weighs 2",
+    "Frisée: 89 cm, weighs 2",
+    "Iceberg: 102 cm, weighs 4",
+  ]
+  expect names[7] == "Banquet" and figures[7] == "18 lettuces"
+}
+
 test "choosing a lettuce starts its round, and hands the keys to the game" {
   tab = open_game()
   drop_when(tab, "firm")

@@ -1,5 +1,5 @@
-import test_tabs { css, wait }
-import ./player { drop_when, open_game, place_of, read_result, wait_for }
+import test_tabs { css, role, wait }
+import ./player { choose, drop_when, open_game, place_of, read_result, wait_for }
 
 with test_tabs
 
@@ -67,4 +67,21 @@ test "a win's verdict is in sight on a small phone that's turned on its side" {
   for _ in 0..5 { drop_when(tab, "firm") }
   expect read_result(tab)[0] == "Lunch is served!"
   expect tab.bounding_box(css("#verdict")).y >= 0.0
+}
+
+test "the last lettuce's card leads to the menu, and is the same once that's closed" {
+  set_time_limit(120s)
+  tab = open_game()
+  choose(tab, "Iceberg")
+  while tab.texts(css(".gap")) != ["Reached!"] { drop_when(tab, "firm") }
+  expect read_result(tab)[0] == "Lunch is served!"
+  expect tab.texts(css(".result button")) == ["Play again", "More lettuces", "Copy my result"]
+  expect tab.is_focused("More lettuces")
+
+  before = tab.texts(css(".result"))
+  tab.press("space")
+  expect tab.is_visible(role(:dialog, "Choose a lettuce"))
+  tab.press("escape")
+  expect tab.count(css("dialog")) == 0 and tab.texts(css(".result")) == before
+  expect tab.is_focused("More lettuces")
 }

@@ -46,6 +46,18 @@ test "a menu that was opened before midnight serves the new day's salad" {
   expect gap_and_notices(tab) == ["70 cm to go"]
 }
 
+test "a menu keeps its salad's figures past midnight, until it's opened again" {
+  tab = open_game()
+  salad = css(".dish", showing: "Daily salad")
+  tab.press("l")
+  expect tab.texts(salad) == ["Daily salad 74 cm, weighs 1"]
+  wait(24h)
+  expect tab.texts(salad) == ["Daily salad 74 cm, weighs 1"]
+  tab.press("escape")
+  tab.press("l")
+  expect tab.texts(salad) == ["Daily salad 70 cm, weighs 2"]
+}
+
 test "a salad that's won after midnight keeps its date, and Play again brings the new one" {
   set_time_limit(120s)
   tab = open_game()

@@ -27,6 +27,18 @@ test "stars that weren't saved bring a warning at each win, until there's room f
   expect tab.texts(css(".chooser")) == ["Butterhead"] and stars_shown(tab)[0] == 3
 }
 
+test "stars that weren't saved show in the menu until a reload, which takes the warning too" {
+  set_time_limit(120s)
+  tab = open_game()
+  tab.set_storage_full(true)
+  win_little_gem(tab)
+  expect stars_shown(tab)[0] == 3 and tab.is_visible(warning)
+
+  tab.reload()
+  expect tab.texts(css(".chooser")) == ["Little Gem"]
+  expect stars_shown(tab)[0] == 0 and not tab.is_visible(warning)
+}
+
 test "a best that wasn't saved is saved when it's matched" {
   set_time_limit(120s)
   tab = open_banquet()
