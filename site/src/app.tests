@@ -1,5 +1,5 @@
 import test_tabs { becomes_true, css, wait }
-import ./player { choose, drop_when, open_game, place_of, wait_for }
+import ./helpers/player { choose, drop_when, open_game, place_of, wait_for }
 
 with test_tabs
 

@@ -1,7 +1,9 @@
 // The banquet, as the page shows it.
 import test_tabs { becomes_true, css }
-import ./banquets { clean_plate, misses_after_one, runs_out, tips_at_the_eighth, tips_at_the_first }
-import ./player {
+import ./helpers/banquet_places {
+  clean_plate, misses_after_one, runs_out, tips_at_the_eighth, tips_at_the_first,
+}
+import ./helpers/player {
   card, choose, dashboard, drop_at, open_banquet, open_game, place_by_selector, place_of, play_at,
   wait_for_turn,
 }

@@ -1,6 +1,8 @@
 import test_tabs { css }
-import ./banquets { misses_after_one, tips_at_the_first }
-import ./player { best_shown, card, choose, drop_at, open_banquet, open_game, play_at, stars_shown }
+import ./helpers/banquet_places { misses_after_one, tips_at_the_first }
+import ./helpers/player {
+  best_shown, card, choose, drop_at, open_banquet, open_game, play_at, stars_shown,
+}
 
 with test_tabs
 

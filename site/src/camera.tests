@@ -1,5 +1,5 @@
-import ./aims { Aim, Aims, LettuceIndex, is_time_to_press, plain_aims }
-import ./banquets { press_at, tips_at_a_stretch }
+import ./helpers/aims { Aim, Aims, LettuceIndex, is_time_to_press, plain_aims }
+import ./helpers/banquet_places { press_at, tips_at_a_stretch }
 import ./garden
 import ./play { play_for }
 import ./pose { Pose, shell_height }

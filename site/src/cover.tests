@@ -1,7 +1,7 @@
 // What the card and the advice must keep clear of, as Chromium lays them out.
 import test_tabs { BrowserTab, css, wait }
-import ./banquets { clean_plate, tips_at_the_eighth }
-import ./player { choose, drop_at, drop_when, open_game, play_at, wait_for_turn }
+import ./helpers/banquet_places { clean_plate, tips_at_the_eighth }
+import ./helpers/player { choose, drop_at, drop_when, open_game, play_at, wait_for_turn }
 
 with test_tabs
 

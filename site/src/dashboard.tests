@@ -1,5 +1,5 @@
 import test_tabs { css }
-import ./player { choose, drop_when, open_game }
+import ./helpers/player { choose, drop_when, open_game }
 
 with test_tabs
 

@@ -1,6 +1,6 @@
 // The rules of a banquet.
 import ./balance { Load, highest_failure, no_load }
-import ./banquets {
+import ./helpers/banquet_places {
   banquet_after, clean_plate, misses_after_one, runs_out, tips_at_the_eighth, tips_at_the_first,
   tips_backward, dares_not_stretch, runs_out_at, stretches_to_a_clean_plate, tips_at_a_stretch,
 }

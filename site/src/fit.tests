@@ -1,5 +1,5 @@
 import test_tabs { BrowserTab, css, wait }
-import ./player { choose, drop_when, open_game, read_result }
+import ./helpers/player { choose, drop_when, open_game, read_result }
 
 with test_tabs
 

@@ -1,6 +1,6 @@
 import test_tabs { BrowserTab, css, role, wait }
-import ./player { drop_when, open_game, read_result, wait_for }
-import ./screens { Screen, go_to, has_just_dropped }
+import ./helpers/player { drop_when, open_game, read_result, wait_for }
+import ./helpers/screens { Screen, go_to, has_just_dropped }
 
 with test_tabs
 

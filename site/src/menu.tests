@@ -1,6 +1,6 @@
 import test_tabs { BrowserTab, css, open_blank_tab, wait }
 import time { Date }
-import ./player {
+import ./helpers/player {
   choose, drop_when, open_game, place_by_selector, place_of, read_result, stars_shown, wait_for,
 }
 

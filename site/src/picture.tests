@@ -1,7 +1,7 @@
 // What covers what, and what's in sight, as Chromium lays the picture out on a phone.
 import test_tabs { BoundingBox, BrowserTab, css, wait }
-import ./banquets { clean_plate }
-import ./player { choose, drop_at, drop_when, open_game, wait_for_turn }
+import ./helpers/banquet_places { clean_plate }
+import ./helpers/player { choose, drop_at, drop_when, open_game, wait_for_turn }
 
 with test_tabs
 

@@ -1,6 +1,6 @@
 import time { Date }
-import ./aims { is_time_to_press, plain_aims }
-import ./banquets {
+import ./helpers/aims { is_time_to_press, plain_aims }
+import ./helpers/banquet_places {
   clean_plate, press_at, runs_out, tips_at_the_eighth, tips_backward, banquet_after, runs_out_at,
   stretches_to_a_clean_plate, tips_at_a_stretch,
 }

@@ -1,6 +1,6 @@
 import test_tabs { BoundingBox, BrowserTab, css, wait }
-import ./player { open_game, wait_for }
-import ./screens { Screen, go_to, has_just_dropped }
+import ./helpers/player { open_game, wait_for }
+import ./helpers/screens { Screen, go_to, has_just_dropped }
 
 with test_tabs
 

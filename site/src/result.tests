@@ -1,5 +1,5 @@
 import test_tabs { css, role, wait }
-import ./player { choose, drop_when, open_game, place_of, read_result, wait_for }
+import ./helpers/player { choose, drop_when, open_game, place_of, read_result, wait_for }
 
 with test_tabs
 

@@ -1,6 +1,6 @@
 import test_tabs { BrowserTab, css, wait }
 import time { Date }
-import ./player { choose, drop_when, open_game, read_result, stars_shown }
+import ./helpers/player { choose, drop_when, open_game, read_result, stars_shown }
 import ./garden
 
 with test_tabs

@@ -1,6 +1,6 @@
 import test_tabs { BrowserTab, css }
-import ./banquets { misses_after_one }
-import ./player {
+import ./helpers/banquet_places { misses_after_one }
+import ./helpers/player {
   best_shown, choose, drop_at, drop_when, open_banquet, open_game, play_at, stars_shown,
 }
 

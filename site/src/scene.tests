@@ -1,5 +1,5 @@
-import ./aims { Aims, LettuceIndex, is_time_to_press, plain_aims }
-import ./banquets {
+import ./helpers/aims { Aims, LettuceIndex, is_time_to_press, plain_aims }
+import ./helpers/banquet_places {
   dares_not_stretch, press_at, runs_out_at, stretches_to_a_clean_plate, tips_at_a_stretch,
 }
 import ./garden { Lettuce }

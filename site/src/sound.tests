@@ -1,6 +1,6 @@
 import tasks
 import test_tabs { BrowserTab, becomes_true, css, open_tab, role, wait }
-import ./player { drop_when, read_result, wait_for }
+import ./helpers/player { drop_when, read_result, wait_for }
 import ./speaker { Speaker, Tone }
 
 // Like a phone's, this audio starts suspended, and never resumes unless it's asked to. `tones`

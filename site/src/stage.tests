@@ -1,5 +1,5 @@
 import test_tabs { BrowserTab, css, wait }
-import ./player { choose, drop_when, open_game, place_by_selector, place_of, wait_for }
+import ./helpers/player { choose, drop_when, open_game, place_by_selector, place_of, wait_for }
 import ./garden
 
 with test_tabs

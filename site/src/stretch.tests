@@ -1,7 +1,9 @@
 // The stretch for one last lettuce, as the page shows it.
 import test_tabs { BrowserTab, becomes_true, css, wait }
-import ./banquets { dares_not_stretch, runs_out, stretches_to_a_clean_plate, tips_at_a_stretch }
-import ./player {
+import ./helpers/banquet_places {
+  dares_not_stretch, runs_out, stretches_to_a_clean_plate, tips_at_a_stretch,
+}
+import ./helpers/player {
   card, dashboard, drop_at, open_banquet, open_game, place_by_selector, place_of, play_at,
 }
 

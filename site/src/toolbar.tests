@@ -1,5 +1,5 @@
 import test_tabs { css, open_tab, role, wait }
-import ./player { drop_when, open_game, place_of, read_result }
+import ./helpers/player { drop_when, open_game, place_of, read_result }
 
 with test_tabs
 

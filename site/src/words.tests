@@ -1,5 +1,5 @@
 import time { Date }
-import ./aims { Aims, is_time_to_press, plain_aims }
+import ./helpers/aims { Aims, is_time_to_press, plain_aims }
 import ./play { play_for }
 
 // Drops the tower on the very tip of the next flat.

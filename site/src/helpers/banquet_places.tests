@@ -1,7 +1,7 @@
 // Some banquets that several files' tests play. Each place is measured from the top turtle.
-import ./garden
-import ./play { Play, balance_point }
-import ./round { Round }
+import ../garden
+import ../play { Play, balance_point }
+import ../round { Round }
 
 pub const clean_plate = [-9, -17, -22, -28, -43, -59, -70, -82, -106, -129, -145, -160, -191, -221]
 pub const tips_at_the_eighth = [-9, -19, -25, -32, -48, -65, -76, -88]

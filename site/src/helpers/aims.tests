@@ -1,5 +1,5 @@
 // The ways that a player might time a press, for tests that play whole rounds without a page.
-import ./play { Play }
+import ../play { Play }
 
 pub type Aim =
   | too_early  // A miss, as the turtle sets out.
