@@ -1,5 +1,5 @@
 import test_tabs { becomes_true, css, wait }
-import ./helpers/player { choose, drop_when, open_game, place_of, wait_for }
+import ./helpers/player { choose, drop_when, open_game, place_of, reach_lettuce, wait_for }
 
 with test_tabs
 
@@ -74,7 +74,7 @@ test "a drop that loses ground says so, and so does a shaky one" {
 test "the last drop carries the top turtle's mouth to the lettuce, and it takes it" {
   set_time_limit(120s)
   tab = open_game()
-  for _ in 0..5 { drop_when(tab, "firm") }
+  reach_lettuce(tab)
   expect tab.count(css(".prize")) == 1 and tab.count(css(".mouthful")) == 0
   wait(2s)
   expect place_of(tab, 0).0.is_near(38.0, 0.001)

@@ -4,8 +4,8 @@ import ./helpers/banquet_places {
   clean_plate, misses_after_one, runs_out, tips_at_the_eighth, tips_at_the_first,
 }
 import ./helpers/player {
-  card, choose, dashboard, drop_at, open_banquet, open_game, place_by_selector, place_of, play_at,
-  wait_for_turn,
+  choose, dashboard, drop_at, open_banquet, open_game, place_by_selector, place_of, play_at,
+  read_card, wait_for_turn,
 }
 
 with test_tabs
@@ -49,8 +49,8 @@ test "fourteen perfect drops clean the plate" {
     }
   }
 
-  expect card(tab) == ["A clean plate!", "You ate 18 of 18 lettuces."]
-  expect tab.is_visible("A new best!") and tab.stored(:local, "records") is none
+  expect read_card(tab) == ["A clean plate!", "You ate 18 of 18 lettuces.", "A new best!"]
+  expect tab.stored(:local, "records") is none
   expect tab.count(css(".mouthful, .result .star")) == 0
   tab.reload()
   tab.press("l")
@@ -75,9 +75,10 @@ test "a drop on the stripes says how many the tower will hold, and the next one 
   expect tab.count(css(".mouthful")) == 0 and tab.count(css(".prize")) == 1
 
   wait_for_turn(tab)
-  expect card(tab) == [
+  expect read_card(tab) == [
     "One bite too many",
     "You ate 7 of 18 lettuces. The last bite tipped the tower off the turtle that weighs 12.",
+    "A new best!",
   ]
 }
 
@@ -87,7 +88,7 @@ test "a tower that will hold nothing sweats at once, and scores 0" {
   expect tab.is_visible("Will hold 0") and tab.texts(css(".strained .weight")) == ["8"]
   expect tab.has_text(css(".advice"), "Someone's sweating.")
   play_at(tab, tips_at_the_first[1..])
-  expect card(tab) == [
+  expect read_card(tab) == [
     "One bite too many",
     "You ate 0 of 18 lettuces. The last bite tipped the tower off the turtle that weighs 8.",
   ]
@@ -104,7 +105,7 @@ test "the bob warns of a miss that's due to a swallowed lettuce" {
   expect tab.count(css(".plumb.off")) == 1
   tab.press("space")
   wait_for_turn(tab)
-  expect card(tab) == ["Turtles overboard!", "You ate 1 of 18 lettuces."]
+  expect read_card(tab) == ["Turtles overboard!", "You ate 1 of 18 lettuces.", "A new best!"]
 }
 
 test "the last turtle's bites count, and the result can be copied and played again" {
@@ -113,7 +114,7 @@ test "the last turtle's bites count, and the result can be copied and played aga
   play_at(tab, runs_out[..13])
   expect tab.is_visible("13 eaten") and tab.is_visible("This is the last turtle.")
   play_at(tab, runs_out[13..])
-  expect card(tab) == ["Out of turtles", "You ate 16 of 18 lettuces."]
+  expect read_card(tab) == ["Out of turtles", "You ate 16 of 18 lettuces.", "A new best!"]
   expect tab.is_visible("16 eaten") and tab.is_focused("Play again")
 
   tab.click("Copy my result")

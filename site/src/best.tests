@@ -1,7 +1,7 @@
 import test_tabs { css }
 import ./helpers/banquet_places { misses_after_one, tips_at_the_first }
 import ./helpers/player {
-  best_shown, card, choose, drop_at, open_banquet, open_game, play_at, stars_shown,
+  best_shown, choose, drop_at, open_banquet, open_game, play_at, read_card, stars_shown,
 }
 
 with test_tabs
@@ -67,7 +67,7 @@ test "a best that can't be read is beaten by any score, and its text is kept asi
   tab.reload()
   choose(tab, "Banquet")
   play_at(tab, misses_after_one)
-  expect card(tab)[1] == "You ate 1 of 18 lettuces." and tab.is_visible("A new best!")
+  expect read_card(tab)[1..].list() == ["You ate 1 of 18 lettuces.", "A new best!"]
   expect tab.count(css(".toast, [role=alert]")) == 0
   expect tab.stored(:local, "banquet") == `{"eaten":1}`
   expect tab.stored(:local, "banquet.unread") == `{"eaten":19}`

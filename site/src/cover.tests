@@ -1,7 +1,9 @@
 // What the card and the advice must keep clear of, as Chromium lays them out.
 import test_tabs { BrowserTab, css, wait }
 import ./helpers/banquet_places { clean_plate, tips_at_the_eighth }
-import ./helpers/player { choose, drop_at, drop_when, open_game, play_at, wait_for_turn }
+import ./helpers/player {
+  choose, drop_at, drop_when, open_game, play_at, turtle_of, turtles_of, wait_for_turn,
+}
 
 with test_tabs
 
@@ -26,11 +28,6 @@ fn open_round(name: Str, has_touch: Bool) -> BrowserTab {
 fn play_on(tab: BrowserTab, footings: [Str]) {
   for footing in footings { drop_when(tab, footing) }
   wait_for_turn(tab)
-}
-
-// The turtles from one rank down to another. The top one's rank is 0.
-fn turtles(top: Int, bottom: Int) -> Text {
-  ".turtle:nth-last-child(n + {top + 1}):nth-last-child(-n + {bottom + 1})"
 }
 
 // A turtle's box has its weight in it.
@@ -62,9 +59,9 @@ test "a win's card is clear of the tower and the toolbar, on small phones and in
   tab = open_round(name, each(false, true))
   play_on(tab, List.filled(drops, "firm"))
   expect tab.is_visible("Lunch is served!")
-  expect tab.texts(css("{turtles(0, drops)} .weight")).join(" ") == weights
+  expect tab.texts(css("{turtles_of(0, drops)} .weight")).join(" ") == weights
   for (width, height) in [(320, 568), (667, 375), (700, 600), (768, 700)] {
-    expect_clear_of_card(tab, turtles(0, drops), width, height)
+    expect_clear_of_card(tab, turtles_of(0, drops), width, height)
   }
 }
 
@@ -73,8 +70,8 @@ test "a clean plate's card is clear of the tower and the toolbar" {
   tab = open_round("Banquet", true)
   play_at(tab, clean_plate)
   expect tab.is_visible("A clean plate!")
-  expect tab.texts(css("{turtles(14, 14)} .weight")) == ["276,068"]
-  expect_card_fits_everywhere(tab, turtles(0, 14))
+  expect tab.texts(css("{turtle_of(14)} .weight")) == ["276,068"]
+  expect_card_fits_everywhere(tab, turtles_of(0, 14))
 }
 
 test "the tallest card is clear of what's left of a tower" {
@@ -82,7 +79,7 @@ test "the tallest card is clear of what's left of a tower" {
   tab = open_round("Romaine", each(false, true))
   play_on(tab, ["shaky", "firm", "firm", "firm", "firm", "firm", "firm"])
   expect tab.is_visible("One bite too many") and tab.is_visible("Next: Lollo Rosso")
-  expect_card_fits_everywhere(tab, turtles(1, 7))
+  expect_card_fits_everywhere(tab, turtles_of(1, 7))
 }
 
 test "the wordiest card is clear of what's left of a banquet's tower" {
@@ -90,7 +87,7 @@ test "the wordiest card is clear of what's left of a banquet's tower" {
   tab = open_round("Banquet", true)
   play_at(tab, tips_at_the_eighth)
   expect tab.is_visible("One bite too many") and tab.is_visible("A new best!")
-  expect_card_fits_everywhere(tab, turtles(tab.count(css(".canopy")), 8))
+  expect_card_fits_everywhere(tab, turtles_of(tab.count(css(".canopy")), 8))
 }
 
 test "a miss's card is clear of the turtle that was missed" {
@@ -99,7 +96,7 @@ test "a miss's card is clear of the turtle that was missed" {
   tab = open_round("Iceberg", true)
   play_on(tab, List.filled(landings, "firm") + ["off"])
   expect tab.is_visible("Turtles overboard!")
-  expect_card_fits_everywhere(tab, turtles(landings + 1, landings + 1))
+  expect_card_fits_everywhere(tab, turtle_of(landings + 1))
 }
 
 fn expect_note_clear(tab: BrowserTab) {

@@ -1,5 +1,5 @@
 import test_tabs { BrowserTab, css, wait }
-import ./helpers/player { choose, drop_when, open_game, read_result }
+import ./helpers/player { choose, drop_when, open_game, read_card }
 
 with test_tabs
 
@@ -36,7 +36,7 @@ test "all of the tallest card and of the shortest can be read in any window" {
   tab = open_game()
   choose(tab, "Butterhead")
   for _ in 0..drops { drop_when(tab, footing) }
-  expect read_result(tab)[0] == title
+  expect read_card(tab)[0] == title
   expect_all_in_reach(tab, ".result", ":is(h2, button)")
 }
 

@@ -1,5 +1,5 @@
 import test_tabs { BrowserTab, css, role, wait }
-import ./helpers/player { drop_when, open_game, read_result, wait_for }
+import ./helpers/player { drop_when, lose, open_game, read_card, wait_for, win }
 import ./helpers/screens { Screen, go_to, has_just_dropped }
 
 with test_tabs
@@ -54,11 +54,6 @@ test "Space finds its way back to the game when nothing has the focus" {
   expect tab.is_focused("Try again")
 }
 
-fn lose(tab: BrowserTab) {
-  tab.press("space")
-  expect read_result(tab)[0] == "Turtles overboard!"
-}
-
 fn press_twice(tab: BrowserTab, key: Str) {
   tab.press(key)
   wait(150ms)
@@ -88,14 +83,14 @@ test "a Space that's ignored doesn't put off the one that counts" {
   expect tab.count(css(".plumb")) == 1
   tab.key_down("space")
   expect tab.count(css(".plumb")) == 0
-  expect read_result(tab)[0] == "Turtles overboard!"
+  expect read_card(tab)[0] == "Turtles overboard!"
 }
 
 test "a second Space on Next, or a second Enter in the menu, doesn't lose the new round" {
   set_time_limit(120s)
   tab = open_game()
-  for _ in 0..5 { drop_when(tab, "firm") }
-  expect read_result(tab)[0] == "Lunch is served!" and tab.is_focused("Next: Butterhead")
+  win(tab)
+  expect tab.is_focused("Next: Butterhead")
   press_twice(tab, "space")
   expect round_shown(tab) == ["Butterhead", "7 turtles left", "47 cm to go"]
 

@@ -1,7 +1,8 @@
 import test_tabs { BrowserTab, css, open_blank_tab, wait }
 import time { Date }
 import ./helpers/player {
-  choose, drop_when, open_game, place_by_selector, place_of, read_result, stars_shown, wait_for,
+  choose, drop_when, open_game, place_by_selector, place_of, reach_lettuce, read_card, stars_shown,
+  wait_for,
 }
 
 with test_tabs
@@ -83,7 +84,7 @@ test "the turtle waits while the menu is open, and Space then drops the tower" {
 test "a win is saved even if the player leaves before the bite" {
   set_time_limit(120s)
   tab = open_game()
-  for _ in 0..5 { drop_when(tab, "firm") }
+  reach_lettuce(tab)
   tab.reload()
   expect tab.texts(css(".chooser")) == ["Butterhead"]
   expect stars_shown(tab) == [3, 0, 0, 0, 0, 0, 0]
@@ -99,7 +100,7 @@ test "a greedy win falls from its highest shaky joint, and doesn't lower a bette
   expect tab.has_text(css(".advice"), "Someone's sweating.")
   drop_when(tab, "firm")
 
-  expect read_result(tab) == [
+  expect read_card(tab) == [
     "One bite too many",
     "You got the lettuce, but it tipped the tower off the turtle that weighs 14.",
   ]
@@ -129,7 +130,7 @@ test "a win of one star is saved as one, and a better win of two as two" {
 
   for _ in 0..4 { drop_when(tab, "firm") }
   expect tab.texts(css(".gauge span")) == ["0 turtles left", "Reached!"]
-  expect read_result(tab)[0] == "One bite too many"
+  expect read_card(tab)[0] == "One bite too many"
   expect tab.texts(css(".result .won")) == ["Won: Reach the lettuce"]
   expect stars_shown(tab) == [3, 1, 0, 0, 0, 0, 0]
 
@@ -146,7 +147,7 @@ test "a round that's lost or left saves nothing" {
   drop_when(tab, "firm")
   expect tab.stored(:local, "records") is none
   drop_when(tab, "off")
-  expect read_result(tab)[0] == "Turtles overboard!"
+  expect read_card(tab)[0] == "Turtles overboard!"
   expect tab.stored(:local, "records") is none
 }
 
@@ -177,7 +178,7 @@ test "records that can't be read bring no notice, and are still kept after the n
   unread = `{"stars": {"little-gem": 9}}`
   tab = open_with(unread)
   expect tab.count(css(".toast, [role=alert]")) == 0
-  for _ in 0..5 { drop_when(tab, "firm") }
+  reach_lettuce(tab)
   expect tab.stored(:local, "records") == `{"stars":{"little-gem":3}}`
   expect tab.stored(:local, "records.unread") == unread
 }
@@ -226,6 +227,6 @@ test "a salad that's won after midnight counts for the day on which it was chose
   tab.press("?")
   wait(24h)
   tab.press("escape")
-  while tab.texts(css(".gap")) != ["Reached!"] { drop_when(tab, "firm") }
+  reach_lettuce(tab)
   expect tab.stored(:local, "records") == `{"stars":{"daily-2027-03-01":3}}`
 }

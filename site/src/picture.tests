@@ -1,7 +1,9 @@
 // What covers what, and what's in sight, as Chromium lays the picture out on a phone.
 import test_tabs { BoundingBox, BrowserTab, css, wait }
 import ./helpers/banquet_places { clean_plate }
-import ./helpers/player { choose, drop_at, drop_when, open_game, wait_for_turn }
+import ./helpers/player {
+  choose, drop_at, drop_when, open_game, turtle_of, turtles_of, wait_for_turn,
+}
 
 with test_tabs
 
@@ -19,9 +21,6 @@ fn open_on_phone(name: Str) -> BrowserTab {
 fn are_apart(a: BoundingBox, b: BoundingBox) -> Bool {
   a.x + a.width <= b.x or b.x + b.width <= a.x or a.y + a.height <= b.y or b.y + b.height <= a.y
 }
-
-// The top turtle's rank is 0.
-fn turtle(rank: Int) -> Text { ".turtle:nth-last-child({rank + 1})" }
 
 // No part of any of the top turtles is over the weight of the one below it.
 fn expect_weights_clear(tab: BrowserTab, standing: Int) {
@@ -58,7 +57,7 @@ test "Iceberg's picture is clear on a phone, with the third drop on the stripes"
   }
 
   expect tab.is_visible("One bite too many")
-  expect_in_sight(tab, turtle(drops), above: ".result")
+  expect_in_sight(tab, turtle_of(drops), above: ".result")
   for _ in 0..10 {
     fallers = tab.bounding_boxes(css(".turtle:has(.canopy)"))
     expect fallers.size == 3 and fallers.all(box => box.x + box.width <= 390.0)
@@ -70,7 +69,7 @@ test "the whole banquet's picture is clear on a phone" {
   set_time_limit(600s)
   tab = open_on_phone("Banquet")
   for i, place in clean_plate {
-    for selector in [".prize", ".turtle:nth-last-child(-n + {i + 2})"] {
+    for selector in [".prize", turtles_of(0, i + 1)] {
       expect_in_sight(tab, selector, above: ".advice")
     }
 

@@ -1,5 +1,5 @@
 import test_tabs { css, role, wait }
-import ./helpers/player { choose, drop_when, open_game, place_of, read_result, wait_for }
+import ./helpers/player { choose, drop_when, open_game, place_of, read_card, wait_for, win }
 
 with test_tabs
 
@@ -20,7 +20,7 @@ test "five perfect drops win the first lettuce, and the dashboard counts them do
     ["2 turtles left", "2 cm to go"],
     ["1 turtle left", "Reached!"],
   ]
-  expect read_result(tab) == ["Lunch is served!", "A tower of 6 turtles leaned out 38 cm."]
+  expect read_card(tab) == ["Lunch is served!", "A tower of 6 turtles leaned out 38 cm."]
   expect tab.count(css(".result .won")) == 3
 
   tab.click("Copy my result")
@@ -35,7 +35,7 @@ test "a press that's far too early says by how much, and Space starts again" {
 
   // The turtle sets out 28.6 behind the line, which is taken as 28, and its flat reaches 12.
   tab.press("space")
-  expect read_result(tab) == ["Turtles overboard!", "The tower missed the flat by 16 cm."]
+  expect read_card(tab) == ["Turtles overboard!", "The tower missed the flat by 16 cm."]
   expect tab.count(css(".result li")) == 0
 
   tab.press("space")
@@ -54,7 +54,7 @@ test "timid drops use up the turtles" {
   }
 
   gap = tab.texts(css(".gap"))[0].strip_suffix(" to go") else ""
-  expect read_result(tab)
+  expect read_card(tab)
     == ["Out of turtles", "The lettuce is still {gap} away. Drop nearer the front of each flat."]
   expect tab.count(css(".prize")) == 1 and tab.count(css(".mouthful")) == 0
   expect gap == "{(38.0 - place_of(tab, 0).0).ceil()} cm"
@@ -64,8 +64,7 @@ test "a win's verdict is in sight on a small phone that's turned on its side" {
   set_time_limit(120s)
   tab = open_game()
   tab.resize(568, 260)
-  for _ in 0..5 { drop_when(tab, "firm") }
-  expect read_result(tab)[0] == "Lunch is served!"
+  win(tab)
   expect tab.bounding_box(css("#verdict")).y >= 0.0
 }
 
@@ -73,8 +72,7 @@ test "the last lettuce's card leads to the menu, and is the same once that's clo
   set_time_limit(120s)
   tab = open_game()
   choose(tab, "Iceberg")
-  while tab.texts(css(".gap")) != ["Reached!"] { drop_when(tab, "firm") }
-  expect read_result(tab)[0] == "Lunch is served!"
+  win(tab)
   expect tab.texts(css(".result button")) == ["Play again", "More lettuces", "Copy my result"]
   expect tab.is_focused("More lettuces")
 

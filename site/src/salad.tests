@@ -1,6 +1,6 @@
 import test_tabs { BrowserTab, css, wait }
 import time { Date }
-import ./helpers/player { choose, drop_when, open_game, read_result, stars_shown }
+import ./helpers/player { choose, lose, open_game, stars_shown, win }
 import ./garden
 
 with test_tabs
@@ -15,11 +15,6 @@ fn leave_for(tab: BrowserTab, time: Duration) {
 }
 
 fn gap_and_notices(tab: BrowserTab) -> List<Text> { tab.texts(css(".gap, .toast > :not(button)")) }
-
-fn win(tab: BrowserTab) {
-  while tab.texts(css(".gap")) != ["Reached!"] { drop_when(tab, "firm") }
-  expect read_result(tab)[0] == "Lunch is served!"
-}
 
 test "R on the next day brings that day's salad, whose stars the menu shows" {
   set_time_limit(120s)
@@ -79,10 +74,7 @@ type Way = key | start_again | try_again | play_again | open_menu | new_menu
 // Starts a round in this way, having got ready for it and then been away for a time.
 fn start_after(tab: BrowserTab, way: Way, away: Duration) {
   match way {
-    :try_again => {
-      tab.press("space")
-      expect read_result(tab)[0] == "Turtles overboard!"
-    }
+    :try_again => lose(tab)
     :play_again => win(tab)
     :open_menu => tab.press("l")
     :key | :start_again | :new_menu => {}

@@ -1,16 +1,13 @@
 import test_tabs { BrowserTab, css }
 import ./helpers/banquet_places { misses_after_one }
 import ./helpers/player {
-  best_shown, choose, drop_at, drop_when, open_banquet, open_game, play_at, stars_shown,
+  best_shown, choose, drop_at, drop_when, open_banquet, open_game, play_at, reach_lettuce,
+  stars_shown,
 }
 
 with test_tabs
 
 const warning = "Your changes couldn't be saved on this device."
-
-fn win_little_gem(tab: BrowserTab) {
-  for _ in 0..5 { drop_when(tab, "firm") }
-}
 
 test "stars that weren't saved bring a warning at each win, until there's room for them" {
   set_time_limit(120s)
@@ -18,7 +15,7 @@ test "stars that weren't saved bring a warning at each win, until there's room f
   for is_full in [true, true, false] {
     tab.set_storage_full(is_full)
     tab.press("r")
-    win_little_gem(tab)
+    reach_lettuce(tab)
     expect tab.is_visible(warning) == is_full
     if is_full { tab.click("Dismiss") }
   }
@@ -31,7 +28,7 @@ test "stars that weren't saved show in the menu until a reload, which takes the 
   set_time_limit(120s)
   tab = open_game()
   tab.set_storage_full(true)
-  win_little_gem(tab)
+  reach_lettuce(tab)
   expect stars_shown(tab)[0] == 3 and tab.is_visible(warning)
 
   tab.reload()
@@ -64,7 +61,7 @@ fn perform(tab: BrowserTab, feat: Feat) {
   match feat {
     :little_gem => {
       choose(tab, "Little Gem")
-      win_little_gem(tab)
+      reach_lettuce(tab)
     }
     :butterhead => {
       choose(tab, "Butterhead")

@@ -1,6 +1,6 @@
 import tasks
 import test_tabs { BrowserTab, becomes_true, css, open_tab, role, wait }
-import ./helpers/player { drop_when, read_result, wait_for }
+import ./helpers/player { drop_when, read_card, wait_for }
 import ./speaker { Speaker, Tone }
 
 // Like a phone's, this audio starts suspended, and never resumes unless it's asked to. `tones`
@@ -56,7 +56,7 @@ test "no sound starts after M" {
   tab.press("m")
   land(tab)
   drop_when(tab, "off")
-  expect read_result(tab)[0] == "Turtles overboard!"
+  expect read_card(tab)[0] == "Turtles overboard!"
   expect Speaker.play.calls.size == played
 }
 
@@ -135,7 +135,7 @@ test "a finger that lifts from the game asks for the audio, even if it dropped n
 test "a finger that stays down until the card comes asks for the audio as it lifts" {
   tab = first_visit()
   tab.finger_down("Drop the tower", 1000.0, 300.0)  // The card comes on the left.
-  expect read_result(tab)[0] == "Turtles overboard!"
+  expect read_card(tab)[0] == "Turtles overboard!"
   Speaker.is_suspended = true
   tab.finger_up()
   expect not Speaker.is_suspended

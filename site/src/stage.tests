@@ -1,5 +1,7 @@
 import test_tabs { BrowserTab, css, wait }
-import ./helpers/player { choose, drop_when, open_game, place_by_selector, place_of, wait_for }
+import ./helpers/player {
+  choose, drop_when, open_game, place_by_selector, place_of, turtle_of, wait_for,
+}
 import ./garden
 
 with test_tabs
@@ -34,7 +36,7 @@ test "every breed's flat is drawn as wide as the rules have it" {
   tab = open_game()
   choose(tab, "Iceberg")
   for rank, turtle in garden.lettuces[5].level().turtles {
-    drawn = ".turtle:nth-last-child({rank + 1})"
+    drawn = turtle_of(rank)
     (scale, half_flat) = (scale_of(tab, drawn), F64(turtle.half_flat))
     expect (measure(tab, "{drawn} .flat", "x") * scale).is_near(-half_flat, 0.001)
     expect (measure(tab, "{drawn} .flat", "width") * scale).is_near(2.0 * half_flat, 0.001)
@@ -49,7 +51,7 @@ test "the green covers each walker's flat, and the tower and the lettuce stay in
   // These are a pancake, a box turtle, a snapper and a dome.
   for i, half_flat in [13.0, 15.0, 16.0, 15.0] {
     wait_for(tab, "firm")
-    walker = ".turtle:nth-last-child({i + 2})"
+    walker = turtle_of(i + 1)
     scale = scale_of(tab, walker) * scale_of(tab, "{walker} g:has(> .firm-part)")
     expect (measure(tab, "{walker} .firm-part", "width") * scale).is_near(2.0 * half_flat, 0.001)
 
@@ -107,7 +109,7 @@ test "a collapse is marked at the front corner of the flat that was missed" {
   wait(500ms)
 
   // The turtle is drawn at 1.5 times the usual size, and its back is 13.2 from the ground.
-  expect measure(tab, ".turtle:nth-last-child(2) .flat", "width") * 1.5 == 24.0
+  expect measure(tab, "{turtle_of(1)} .flat", "width") * 1.5 == 24.0
   (x, height) = place_by_selector(tab, ".crack")
   expect x == place_of(tab, 1).0 + 12.0 and height.is_near(13.2, 0.001)
 }

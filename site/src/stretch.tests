@@ -4,13 +4,14 @@ import ./helpers/banquet_places {
   dares_not_stretch, runs_out, stretches_to_a_clean_plate, tips_at_a_stretch,
 }
 import ./helpers/player {
-  card, dashboard, drop_at, open_banquet, open_game, place_by_selector, place_of, play_at,
+  dashboard, drop_at, open_banquet, open_game, place_by_selector, place_of, play_at, read_card,
+  turtle_of,
 }
 
 with test_tabs
 
 // How far the top turtle's head is drawn beyond its usual place.
-fn neck(tab: BrowserTab) -> F64 { place_by_selector(tab, ".turtle:last-child .head").0 - 9.0 }
+fn neck(tab: BrowserTab) -> F64 { place_by_selector(tab, "{turtle_of(0)} .head").0 - 9.0 }
 
 // Waits for the card, and returns the furthest that the neck went out meanwhile.
 fn watch_neck(tab: BrowserTab) -> F64 {
@@ -71,7 +72,7 @@ test "after the last turtle, the neck goes out until the mouth meets the lettuce
     == "scale(1) translate({22 + stretch}.5 -3) scale(1)"
 
   expect watch_neck(tab) == F64(stretch) and neck(tab) == 0.0
-  expect card(tab) == ["Out of turtles", "You ate 16 of 18 lettuces."]
+  expect read_card(tab) == ["Out of turtles", "You ate 16 of 18 lettuces.", "A new best!"]
     and tab.is_visible("16 eaten")
   tab.click("Copy my result")
   expect tab.copied() == "Turtles from Below: Banquet\n{"🐢".repeat(15)}🥬 16 of 18"
@@ -82,7 +83,7 @@ test "there's no stretch for a lettuce that's 4 cm away" {
   tab = open_at_last_turtle(runs_out)
   drop_at(tab, -176)
   expect watch_neck(tab) == 0.0 and tab.is_visible("4 cm to go")
-  expect card(tab) == ["Out of turtles", "You ate 15 of 18 lettuces."]
+  expect read_card(tab) == ["Out of turtles", "You ate 15 of 18 lettuces.", "A new best!"]
 }
 
 test "there's no stretch after a miss" {
@@ -90,7 +91,7 @@ test "there's no stretch after a miss" {
   tab = open_at_last_turtle(runs_out)
   drop_at(tab, -192)
   expect watch_neck(tab) == 0.0
-  expect card(tab) == ["Turtles overboard!", "You ate 13 of 18 lettuces."]
+  expect read_card(tab) == ["Turtles overboard!", "You ate 13 of 18 lettuces.", "A new best!"]
 }
 
 test "a stretch for the eighteenth is a clean plate, and a best that's saved at the press" {
@@ -98,8 +99,8 @@ test "a stretch for the eighteenth is a clean plate, and a best that's saved at 
   tab = open_at_last_turtle(stretches_to_a_clean_plate)
   drop_at(tab, stretches_to_a_clean_plate[13])
   if each(true, false) {
-    expect watch_neck(tab) == 2.0 and tab.is_visible("A new best!")
-    expect card(tab) == ["A clean plate!", "You ate 18 of 18 lettuces."]
+    expect watch_neck(tab) == 2.0
+    expect read_card(tab) == ["A clean plate!", "You ate 18 of 18 lettuces.", "A new best!"]
   }
 
   tab.reload()
@@ -112,9 +113,10 @@ test "a stretched bite tips the tower off the highest joint that won't bear it" 
   tab = open_at_last_turtle(tips_at_a_stretch)
   drop_at(tab, tips_at_a_stretch[13])
   expect watch_neck(tab) == 2.0 and tab.is_visible("Will hold 15")
-  expect card(tab) == [
+  expect read_card(tab) == [
     "One bite too many",
     "You ate 15 of 18 lettuces. The last bite tipped the tower off the turtle that weighs 12.",
+    "A new best!",
   ]
 }
 
@@ -124,7 +126,7 @@ test "a tower that's said to hold 16 isn't tipped by a stretch for the 16th" {
   drop_at(tab, dares_not_stretch[13])
   expect watch_neck(tab) == 0.0
   expect dashboard(tab) == ["0 turtles left", "3 cm to go", "15 eaten", "Will hold 16"]
-  expect card(tab) == ["Out of turtles", "You ate 15 of 18 lettuces."]
+  expect read_card(tab) == ["Out of turtles", "You ate 15 of 18 lettuces.", "A new best!"]
 }
 
 test "there's no stretch in the garden" {
@@ -132,7 +134,7 @@ test "there's no stretch in the garden" {
   tab = open_game()
   for place in [-6, -13, -19, -27, -35, -44] { drop_at(tab, place) }
   expect watch_neck(tab) == 0.0
-  expect card(tab)
+  expect read_card(tab)
     == ["Out of turtles", "The lettuce is still 1 cm away. Drop nearer the front of each flat."]
   expect tab.count(css(".result .star")) == 0 and tab.stored(:local, "records") is none
 }

@@ -1,5 +1,5 @@
 import test_tabs { css, open_tab, role, wait }
-import ./helpers/player { drop_when, open_game, place_of, read_result }
+import ./helpers/player { drop_when, open_game, place_of, read_card }
 
 with test_tabs
 
@@ -30,7 +30,7 @@ test "a landing and a fall go by with the sound on, and nothing goes wrong" {
   tab.click("Sound")
   drop_when(tab, "firm")
   drop_when(tab, "off")
-  expect read_result(tab)[0] == "Turtles overboard!"
+  expect read_card(tab)[0] == "Turtles overboard!"
   expect tab.count(role(:alert)) == 0
 }
 
@@ -43,7 +43,7 @@ test "on a small phone, a finger plays and everything fits" {
   expect prize.x + prize.width <= 340.0
 
   tab.tap("Drop the tower")
-  expect read_result(tab)[0] == "Turtles overboard!"
+  expect read_card(tab)[0] == "Turtles overboard!"
   card = tab.bounding_box(css(".result"))
   expect card.x >= 0.0 and card.x + card.width <= 340.0 and card.y + card.height <= 640.0
 }

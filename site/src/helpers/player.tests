@@ -1,9 +1,16 @@
 // A player for the page tests, who knows only what the page draws.
 import test_tabs { BrowserTab, becomes_true, css, open_blank_tab, wait }
 
-// Where the turtle with this rank is drawn, as (x, height). The top one's rank is 0.
+// Selects the turtle with this rank. The top one's rank is 0.
+pub fn turtle_of(rank: Int) -> Text { turtles_of(rank, rank) }
+
+pub fn turtles_of(top: Int, bottom: Int) -> Text {
+  ".turtle:nth-last-child(n + {top + 1}):nth-last-child(-n + {bottom + 1})"
+}
+
+// Where the turtle with this rank is drawn, as (x, height).
 pub fn place_of(tab: BrowserTab, rank: Int) -> (F64, F64) {
-  place_by_selector(tab, ".turtle:nth-last-child({rank + 1})")
+  place_by_selector(tab, turtle_of(rank))
 }
 
 pub fn place_by_selector(tab: BrowserTab, selector: Str) -> (F64, F64) {
@@ -50,12 +57,26 @@ pub fn play_at(tab: BrowserTab, places: [Int]) {
 
 pub fn dashboard(tab: BrowserTab) -> List<Text> { tab.texts(css("footer span")) }
 
-pub fn card(tab: BrowserTab) -> List<Text> { tab.texts(css("#verdict, #detail")) }
-
-// Waits for the round to end, and returns the title and the sentence on its card.
-pub fn read_result(tab: BrowserTab) -> List<Text> {
+// Waits for the round to end, and returns its card's title and sentences.
+pub fn read_card(tab: BrowserTab) -> List<Text> {
   wait(3200ms)
   tab.texts(css(".result h2, .result p"))
+}
+
+// Drops on the first green each time, and returns at the press that reaches the lettuce.
+pub fn reach_lettuce(tab: BrowserTab) {
+  while tab.texts(css(".gap")) != ["Reached!"] { drop_when(tab, "firm") }
+}
+
+pub fn win(tab: BrowserTab) {
+  reach_lettuce(tab)
+  expect read_card(tab)[0] == "Lunch is served!"
+}
+
+// Presses at the start of a round, long before the walker is under the tower.
+pub fn lose(tab: BrowserTab) {
+  tab.press("space")
+  expect read_card(tab)[0] == "Turtles overboard!"
 }
 
 // Opens the page with fewer frames, which are enough to catch the tip of a slow turtle's flat. The

@@ -1,6 +1,6 @@
 // Each screen that has buttons, for the tests that press them all.
 import test_tabs { BrowserTab, css }
-import ./player { drop_when, read_result }
+import ./player { lose, win }
 
 // There's no plumb line from a drop until the next turtle sets out, or the card comes.
 pub fn has_just_dropped(tab: BrowserTab) -> Bool { tab.count(css(".plumb, .result")) == 0 }
@@ -21,14 +21,8 @@ pub fn go_to(tab: BrowserTab, screen: Screen) {
     :playing => {}
     :menu => tab.press("l")
     :help => tab.press("?")
-    :lost => {
-      tab.press("space")
-      expect read_result(tab)[0] == "Turtles overboard!"
-    }
-    :won => {
-      for _ in 0..5 { drop_when(tab, "firm") }
-      expect read_result(tab)[0] == "Lunch is served!"
-    }
+    :lost => lose(tab)
+    :won => win(tab)
     :unsaved => {
       tab.set_storage_full(true)
       tab.press("m")
