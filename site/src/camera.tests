@@ -1,11 +1,9 @@
-import ./helpers/aims { Aim, Aims, LettuceIndex, is_time_to_press, plain_aims }
-import ./helpers/banquet_places { press_at, tips_at_a_stretch }
+import ./helpers/aims { Aim, Aims, LettuceIndex, frame, is_time_to_press, plain_aims, press_at }
+import ./helpers/banquet_places { tips_at_a_stretch }
 import ./garden
 import ./play { play_for }
 import ./pose { Pose, shell_height }
 import ./scene { scene_of }
-
-const frame = 1.0 / 60.0
 
 test "a banquet's tower, walker and lettuce are in sight, however it's played" {
   set_time_limit(120s)

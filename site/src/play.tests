@@ -1,13 +1,11 @@
 import time { Date }
-import ./helpers/aims { is_time_to_press, plain_aims }
+import ./helpers/aims { frame, is_time_to_press, plain_aims, press_at }
 import ./helpers/banquet_places {
-  clean_plate, press_at, runs_out, tips_at_the_eighth, tips_backward, banquet_after, runs_out_at,
-  stretches_to_a_clean_plate, tips_at_a_stretch,
+  banquet_after, clean_plate, runs_out, runs_out_at, stretches_to_a_clean_plate, tips_at_a_stretch,
+  tips_at_the_eighth, tips_backward,
 }
 import ./garden
 import ./scene
-
-const frame = 1.0 / 60.0
 
 fn first_play() -> Play { Play(garden.lettuces[0].level(), 1.0) }
 

@@ -1,35 +1,11 @@
-import test_tabs { BoundingBox, BrowserTab, css, wait }
+import test_tabs { css, wait }
+import ./helpers/gestures {
+  Gesture, Pointer, keyless_gestures, make, middle_of, press_point, put_down,
+}
 import ./helpers/player { open_game, wait_for }
 import ./helpers/screens { Screen, go_to, has_just_dropped }
 
 with test_tabs
-
-type Pointer = mouse | finger
-
-// Goes down on whatever is at this point of the window. A step has to name the layer that's on top.
-fn put_down(tab: BrowserTab, pointer: Pointer, x: F64, y: F64) {
-  layers = [css("dialog"), css("[role=alert] button"), css("main")]
-  top = layers.first_where(layer => tab.count(layer) > 0) else panic("the page is blank")
-  corner = tab.bounding_box(top)
-  match pointer {
-    :mouse => {
-      tab.point_at(top, x - corner.x, y - corner.y)
-      tab.pointer_down()
-    }
-    :finger => tab.finger_down(top, x - corner.x, y - corner.y)
-  }
-}
-
-fn press_at(tab: BrowserTab, pointer: Pointer, x: F64, y: F64, held: Duration = 0ms) {
-  put_down(tab, pointer, x, y)
-  wait(held)
-  match pointer {
-    :mouse => tab.pointer_up()
-    :finger => tab.finger_up()
-  }
-}
-
-fn middle_of(box: BoundingBox) -> (F64, F64) { (box.x + box.width / 2.0, box.y + box.height / 2.0) }
 
 test "a slow double press on Try again doesn't lose the new round, and a later press drops" {
   set_time_limit(120s)
@@ -37,7 +13,7 @@ test "a slow double press on Try again doesn't lose the new round, and a later p
   tab = open_game()
   go_to(tab, :lost)
   (x, y) = middle_of(tab.bounding_box("Try again"))
-  press_at(tab, :mouse, x, y, held: held)
+  press_point(tab, :mouse, x, y, held: held)
   wait(pause)
   expect tab.is_visible("6 turtles left") and not has_just_dropped(tab)
   put_down(tab, :mouse, x, y)
@@ -53,9 +29,9 @@ test "a slow double tap on Banquet, or on the help's Close, drops nothing" {
   tab = open_game()
   go_to(tab, screen)
   (x, y) = middle_of(tab.bounding_box(button))
-  press_at(tab, :finger, x, y, held: 300ms)
+  press_point(tab, :finger, x, y, held: 300ms)
   wait(250ms)
-  press_at(tab, :finger, x, y)
+  press_point(tab, :finger, x, y)
   expect tab.is_visible(left) and not has_just_dropped(tab)
 }
 
@@ -77,7 +53,7 @@ test "no button drops the tower, even if it's pressed twice, however long it's h
     if i > 0 { go_to(tab, screen) }
     (x, y) = middle_of(button)
     for _ in 0..2 {
-      press_at(tab, pointer, x, y, held: held)
+      press_point(tab, pointer, x, y, held: held)
       expect not has_just_dropped(tab)
       wait(150ms)
     }
@@ -89,10 +65,10 @@ test "a second press outside a dialog is for the game only half a second after t
   (pointer, held, pause) = (each(Pointer.all), each(0ms, 300ms, 2s), each(50ms, 400ms, 600ms))
   tab = open_game()
   tab.press("l")
-  press_at(tab, pointer, 100.0, 400.0, held: held)
+  press_point(tab, pointer, 100.0, 400.0, held: held)
   expect tab.count(css("dialog")) == 0 and not has_just_dropped(tab)
   wait(pause)
-  press_at(tab, pointer, 100.0, 400.0)
+  press_point(tab, pointer, 100.0, 400.0)
   expect has_just_dropped(tab) == (pause > 500ms)
 }
 
@@ -101,7 +77,7 @@ test "a press that's ignored doesn't put off the one that counts, wherever it le
   tab = open_game()
   tab.click("Start again")
   wait(400ms)
-  make(tab, each(Gesture.all))
+  make(tab, each(keyless_gestures))
   wait(200ms)
   expect not has_just_dropped(tab)
   put_down(tab, :mouse, 600.0, 400.0)
@@ -116,31 +92,9 @@ test "a finger that rests on a button doesn't keep another from the game" {
   expect has_just_dropped(tab)
 }
 
-type Gesture = click | tap | bare_click | slide_off | two_fingers | interrupted_touch
-
-fn make(tab: BrowserTab, gesture: Gesture, target: Str = "Drop the tower") {
-  match gesture {
-    :click => tab.click(target)
-    :tap => tab.tap(target)
-    :bare_click => tab.fire_event(target, "click")
-    :slide_off => tab.drag(target, "Sound")
-    :two_fingers => {
-      for finger in 1..=2 {
-        tab.finger_down(target, 200.0 * F64(finger), 300.0, finger: finger)
-      }
-
-      for finger in 1..=2 { tab.finger_up(finger: finger) }
-    }
-    :interrupted_touch => {
-      tab.finger_down(target, 200.0, 300.0)
-      tab.cancel_touch()
-    }
-  }
-}
-
 test "each gesture makes one drop, however the one before it ended" {
   set_time_limit(120s)
-  (first, second) = (each(Gesture.all), each(Gesture.click, :tap, :bare_click))
+  (first, second) = (each(keyless_gestures), each(Gesture.click, :tap, :bare_click))
   tab = open_game()
   for (gesture, left) in [(first, 5), (second, 4)] {
     wait_for(tab, "firm")
@@ -154,7 +108,7 @@ test "each gesture waits out the half second after a click or a tap on a button"
   (first, pause) = (each(Gesture.click, :tap, :bare_click), each(400ms, 600ms))
 
   // A bare click on a button may look like a key's, and a pointer needn't wait after that.
-  second = if first == :bare_click { first } else { each(Gesture.all) }
+  second = if first == :bare_click { first } else { each(keyless_gestures) }
   tab = open_game()
   make(tab, first, target: "Start again")
   wait(pause)

@@ -1,13 +1,11 @@
-import ./helpers/aims { Aims, LettuceIndex, is_time_to_press, plain_aims }
+import ./helpers/aims { Aims, LettuceIndex, frame, is_time_to_press, plain_aims, press_at }
 import ./helpers/banquet_places {
-  dares_not_stretch, press_at, runs_out_at, stretches_to_a_clean_plate, tips_at_a_stretch,
+  dares_not_stretch, runs_out_at, stretches_to_a_clean_plate, tips_at_a_stretch,
 }
 import ./garden { Lettuce }
 import ./play { play_for }
 import ./pose { shell_height }
 import ./tower { Footing }
-
-const frame = 1.0 / 60.0
 
 test "nothing jumps between frames, and the turtles in the tower keep their distances" {
   for lettuce in garden.lettuces {

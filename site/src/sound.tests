@@ -1,5 +1,6 @@
 import tasks
 import test_tabs { BrowserTab, becomes_true, css, open_tab, role, wait }
+import ./helpers/gestures { Gesture, make }
 import ./helpers/player { drop_when, read_card, wait_for }
 import ./speaker { Speaker, Tone }
 
@@ -98,21 +99,10 @@ test "on a first visit by finger, lifting the finger asks for the audio to resum
   expect not Speaker.is_suspended
 }
 
-type Press = space | enter | click | bare_click | tap
-
-fn make(tab: BrowserTab, press: Press) {
-  drop = "Drop the tower"
-  match press {
-    :space | :enter => tab.press(press.name)
-    :click => tab.click(drop)
-    :bare_click => tab.fire_event(drop, "click")
-    :tap => tab.tap(drop)
-  }
-}
-
 test "any press brings the audio back after each interruption, but only while the sound is on" {
   set_time_limit(120s)
-  (press, is_wanted) = (each(Press.all), each(true, false))
+  press = each(Gesture.space, :enter, :click, :bare_click, :tap)
+  is_wanted = each(true, false)
   tab = first_visit()
   land(tab)
   if not is_wanted { tab.press("m") }

@@ -1,5 +1,8 @@
 // The ways that a player might time a press, for tests that play whole rounds without a page.
-import ../play { Play }
+import ../play { Play, balance_point }
+
+// The seconds from one frame to the next.
+pub const frame = 1.0 / 60.0
 
 pub type Aim =
   | too_early  // A miss, as the turtle sets out.
@@ -38,5 +41,21 @@ pub fn is_time_to_press(play: Play, aims: Aims) -> Bool {
     :back => step.facing < 0.5
     :homeward => step.facing == -1.0 and step.x < -0.5 * F64(play.round.waiting()[0].half_flat)
     :too_late => step.facing == -1.0 and footing == :off
+  }
+}
+
+// Whether a press would take the walker at this place.
+fn is_walker_at(play: Play, place: Int) -> Bool {
+  if play.phase != :strolling { return false }
+  x = play.walker().x
+  exact = x + balance_point(play.round.tower.stack, play.round.tower.swallowed)
+  (if x < 0.0 { exact.ceil() } else { exact.floor() }) == F64(place)
+}
+
+// Drops the tower at each of these places in turn. Each is measured from the top turtle.
+pub fn press_at(edit play: Play, places: [Int]) {
+  for place in places {
+    while not is_walker_at(play, place) { _ = play.advance(0.01) }
+    play.press()
   }
 }

@@ -1,6 +1,5 @@
 // Some banquets that several files' tests play. Each place is measured from the top turtle.
 import ../garden
-import ../play { Play, balance_point }
 import ../round { Round }
 
 pub const clean_plate = [-9, -17, -22, -28, -43, -59, -70, -82, -106, -129, -145, -160, -191, -221]
@@ -33,19 +32,4 @@ pub fn banquet_after(places: [Int]) -> Round {
   var round = Round(garden.banquet.level())
   for x in places { round.drop(x) }
   round
-}
-
-// Whether a press would take the walker at this place.
-pub fn is_walker_at(play: Play, place: Int) -> Bool {
-  if play.phase != :strolling { return false }
-  x = play.walker().x
-  exact = x + balance_point(play.round.tower.stack, play.round.tower.swallowed)
-  (if x < 0.0 { exact.ceil() } else { exact.floor() }) == F64(place)
-}
-
-pub fn press_at(edit play: Play, places: [Int]) {
-  for place in places {
-    while not is_walker_at(play, place) { _ = play.advance(0.01) }
-    play.press()
-  }
 }
