@@ -87,15 +87,3 @@ main:has(.tally) { --tally-height: 1.55rem }
 @media (prefers-reduced-motion: no-preference) {
   .world { transition: inset 0.4s ease }
 }
-
-#drop {
-  position: absolute;
-  inset: 0;
-  width: 100%;
-  height: 100%;
-  background: none;
-  outline: none;
-  cursor: pointer;
-  touch-action: pinch-zoom;
-  -webkit-tap-highlight-color: transparent;
-}

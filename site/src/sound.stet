@@ -30,6 +30,12 @@ pub fn wake() {
   }
 }
 
+// A browser allows sound as a finger or a pen lifts, and not as it goes down. If the round has
+// ended by then, it lifts from the picture and not from the button.
+pub fn hear_lift(lift: PointerEvent) {
+  if lift.touch or lift.pen { wake() }
+}
+
 // An earlier request may never be answered, and a refusal just leaves it to the next press.
 action resume() {
   overlap if running
