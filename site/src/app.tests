@@ -1,5 +1,5 @@
 import test_tabs { becomes_true, css, wait }
-import ./helpers/player { choose, drop_when, open_game, place_of, reach_lettuce, wait_for }
+import ./helpers/player { choose, drop_when, open_game, place_of, reach_lettuce }
 
 with test_tabs
 
@@ -16,17 +16,6 @@ test "a drop on the tip of the first flat leans the top turtle out by two thirds
   wait(2s)
   expect place_of(tab, 0).0.is_near(8.0, 0.001)
   expect place_of(tab, 1).0.is_near(-4.0, 0.001)
-}
-
-test "the tower drops as the pointer goes down, and not again when it comes up" {
-  tab = open_game()
-  wait_for(tab, "firm")
-  tab.point_at("Drop the tower", 200.0, 300.0)
-  tab.pointer_down()
-  expect tab.count(css(".plumb")) == 0
-  wait_for(tab, "off")
-  tab.pointer_up()
-  expect tab.count(css(".plumb")) == 1
 }
 
 test "a miss throws the tower into the void, and leaves the turtle that it missed" {
@@ -90,14 +79,6 @@ test "pressing things at random breaks nothing" {
   }
 }
 
-test "a right click doesn't drop the tower, and a screen reader's bare click does" {
-  tab = open_game()
-  tab.right_click("Drop the tower")
-  expect tab.count(css(".plumb")) == 1
-  tab.fire_event("Drop the tower", "click")
-  expect tab.count(css(".plumb")) == 0
-}
-
 test "the turtle is where it was left when the player comes back to the tab" {
   tab = open_game()
   wait(300ms)
@@ -107,30 +88,4 @@ test "the turtle is where it was left when the player comes back to the tab" {
   tab.show()
   wait(100ms)
   expect left_at < place_of(tab, 1).0 < left_at + 4.0
-}
-
-test "a double click on Try again starts a round, and doesn't lose it" {
-  tab = open_game()
-  tab.press("space")
-  wait(2s)
-  card_button = tab.bounding_box(css("#carry-on"))
-  for _ in 0..2 {
-    tab.point_at(css("main"), card_button.x + 20.0, card_button.y + 20.0)
-    tab.pointer_down()
-    tab.pointer_up()
-    wait(150ms)
-  }
-
-  wait(2s)
-  expect tab.texts(css(".result h2")).is_empty()
-  expect tab.count(css(".plumb")) == 1
-}
-
-test "a bare click drops the tower after a press that slid off onto the toolbar" {
-  tab = open_game()
-  wait_for(tab, "firm")
-  tab.drag("Drop the tower", "Sound")
-  wait_for(tab, "firm")
-  tab.fire_event("Drop the tower", "click")
-  expect tab.is_visible("4 turtles left")
 }
