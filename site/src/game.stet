@@ -1,26 +1,18 @@
-// The game that's being played, the clock that moves it, and what's kept from one visit to the
-// next.
+// The game that's being played, the clock that moves it, and the dialogs that pause it.
 import locale
-import storage
 import widgets/toasts
-import ./best { Best }
 import ./garden { Lettuce }
 import ./play { play_for }
-import ./records { Records }
 import ./saving
 import ./sound
 
 // A hidden tab gets no frames, so a long gap between two counts as only this many milliseconds.
 const longest_frame = 50.0
 
-live saved = storage.slot("records", Records(), shows_notice: false)
-live saved_best = storage.slot("banquet", Best(), shows_notice: false)
-pub live best_score: Int = @saved_best.value.eaten
-
-pub var lettuce: Lettuce = @saved.value.first_unreached() else todays_salad()
+pub var lettuce: Lettuce = saving.stars.first_unreached() else todays_salad()
 pub var current = play_for(@lettuce)
 
-var best_before_round = @best_score
+var best_before_round = saving.best_score
 pub live is_new_best = @current.round.eaten > @best_before_round
 
 // The game stands still while a dialog is open.
@@ -44,26 +36,7 @@ pub fn press() {
   sound.wake()
   if @current.phase != :strolling { return }
   @current.press()
-  save_stars()
-  save_score()
-}
-
-fn save_stars() {
-  (id, round) = (copy @lettuce.id, copy @current.round)
-  stored = saving.stored<Records>(:records) else Records()
-  if round.stars().count() > min(best_stars(@lettuce), stored.best(id)) {
-    @saved.change(it => it.add(id, round))
-    saving.report(:records, @saved.has_failed)
-  }
-}
-
-fn save_score() {
-  round = copy @current.round
-  stored = saving.stored<Best>(:banquet) else Best()
-  if round.eaten > min(@best_score, stored.eaten) {
-    @saved_best.change(it => it.add(round))
-    saving.report(:banquet, @saved_best.has_failed)
-  }
+  saving.save_round(@lettuce.id, @current.round)
 }
 
 // Any salad stands for today's, since it may have been chosen or drawn before midnight.
@@ -75,7 +48,7 @@ pub fn start(chosen: Lettuce) {
 
   @lettuce = if chosen.date is none { chosen } else { todays_salad() }
   @current = play_for(@lettuce)
-  @best_before_round = @best_score
+  @best_before_round = saving.best_score
   close_dialog()
 }
 
@@ -96,8 +69,6 @@ pub fn close_dialog() {
 pub fn take_focus() {
   Window.focus(if @current.phase == :over { "carry-on" } else { "drop" })
 }
-
-pub fn best_stars(of: Lettuce) -> Int { @saved.value.best(of.id) }
 
 pub fn todays_salad() -> Lettuce {
   garden.daily(locale.local_date(Clock.now()) else panic("the browser has no time zone"))

@@ -5,6 +5,7 @@ import ./garden { Lettuce }
 import ./lettuce_art { LettuceArt }
 import ./level { banquet_lettuces }
 import ./panel { Panel }
+import ./saving
 
 pub view Menu(on.choose: Lettuce, on.close) {
   var salad = game.todays_salad()
@@ -20,7 +21,7 @@ pub view Menu(on.choose: Lettuce, on.close) {
 
 view Dish(lettuce: Lettuce, on.choose) {
   level = lettuce.level()
-  best = game.best_stars(lettuce)
+  best = saving.stars.best(lettuce.id)
   is_current = lettuce.id == game.lettuce.id
 
   <button
@@ -42,8 +43,8 @@ view Dish(lettuce: Lettuce, on.choose) {
     </span>
     if level.is_banquet {
       <span class="best">
-        if game.best_score > 0 {
-          "Best: {game.best_score} of {banquet_lettuces}"
+        if saving.best_score > 0 {
+          "Best: {saving.best_score} of {banquet_lettuces}"
         } else {
           "No best yet"
         }

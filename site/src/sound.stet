@@ -1,5 +1,4 @@
 // The game's few sounds, which are made as they're needed.
-import storage
 import ./play { Play }
 import ./saving
 import ./speaker { Speaker, Tone }
@@ -7,13 +6,9 @@ import ./speaker { Speaker, Tone }
 // The steps of a pentatonic scale, in semitones.
 const scale = [0, 2, 4, 7, 9]
 
-live muted = storage.slot("muted", false, shows_notice: false)
-pub live is_on = not @muted.value
+pub live is_on = not saving.is_muted
 
-pub fn toggle() {
-  @muted.set(@is_on)
-  saving.report(:muted, @muted.has_failed)
-}
+pub fn toggle() { saving.set_muted(@is_on) }
 
 // This follows the switch and not the button, since another tab may turn the sound off too.
 task keep_quiet {
