@@ -1,3 +1,4 @@
+// The banquet's best score, as the page saves and shows it.
 import test_tabs { css }
 import ./helpers/banquet_places { misses_after_one, tips_at_the_first }
 import ./helpers/player {

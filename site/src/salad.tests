@@ -1,6 +1,7 @@
-import test_tabs { BrowserTab, css, wait }
+// Which daily salad the page serves, and the date that its stars go to.
+import test_tabs { BrowserTab, css, open_blank_tab, wait }
 import time { Date }
-import ./helpers/player { choose, lose, open_game, stars_shown, win }
+import ./helpers/player { choose, lose, open_game, open_with, reach_lettuce, stars_shown, win }
 import ./garden
 
 with test_tabs
@@ -126,4 +127,45 @@ test "the notice comes once, however often the player starts again" {
   start_after(tab, :key, 24h)
   tab.press("r")
   expect gap_and_notices(tab) == ["70 cm to go", notice]
+}
+
+test "a salad's stars are those of the player's own date, and not of the day before" {
+  // A test begins at 09:00 UTC on 1 March, when it's still 28 February in Honolulu.
+  (zone, stars) = each(("Europe/London", 1), ("Pacific/Honolulu", 2))
+  tab = open_blank_tab()
+  tab.store(:local, "records", `{"stars": {"daily-2027-02-28": 2, "daily-2027-03-01": 1}}`)
+  tab.set_time_zone(zone)
+  tab.visit("/")
+  expect stars_shown(tab) == [0, 0, 0, 0, 0, 0, stars]
+}
+
+test "a page that's left open overnight offers the new day's salad" {
+  tab = open_with(`{"stars": {"daily-2027-03-01": 3}}`)
+  expect stars_shown(tab)[6] == 3
+
+  // No frames run while the help is open.
+  tab.press("?")
+  wait(24h)
+  tab.press("escape")
+  expect stars_shown(tab)[6] == 0
+}
+
+test "the browser makes the same salad as the rules do anywhere else" {
+  tab = open_game()
+  choose(tab, "Daily salad")
+  level = garden.daily(Date.parse("2027-03-01") else panic("that isn't a date")).level()
+  expect tab.texts(css(".weight")).reversed()
+    == level.turtles.map(turtle => turtle.weight.with_commas())
+  expect tab.texts(css(".gap")) == ["{level.distance} cm to go"]
+}
+
+test "a salad that's won after midnight counts for the day on which it was chosen" {
+  set_time_limit(120s)
+  tab = open_game()
+  choose(tab, "Daily salad")
+  tab.press("?")
+  wait(24h)
+  tab.press("escape")
+  reach_lettuce(tab)
+  expect tab.stored(:local, "records") == `{"stars":{"daily-2027-03-01":3}}`
 }

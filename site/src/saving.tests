@@ -1,3 +1,4 @@
+// What happens when a save fails, or the storage changes behind the page's back.
 import test_tabs { BrowserTab, css }
 import ./helpers/banquet_places { misses_after_one }
 import ./helpers/player {

@@ -91,6 +91,14 @@ pub fn open_game(zone: Str = "UTC", has_touch: Bool = false) -> BrowserTab {
   tab
 }
 
+// Opens the page with this text stored as the player's stars.
+pub fn open_with(records: Str) -> BrowserTab {
+  tab = open_game()
+  tab.store(:local, "records", records)
+  tab.reload()
+  tab
+}
+
 pub fn choose(tab: BrowserTab, name: Str) {
   tab.click(css(".chooser"))
   tab.click(css(".dish strong", text: name))
