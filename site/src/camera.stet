@@ -3,9 +3,9 @@
 import ./pose { mix }
 import ./scene { Scene }
 
-// `top` and `bottom` are how far it reaches above and below the ground. `spill` is how much more
+// `above` and `below` are how far it reaches from the ground. `spill` is how much more
 // room the turtles need on the right, which only a narrow window has to make for them.
-pub data Camera { left: F64, right: F64, top: F64, bottom: F64, spill: F64 }
+pub data Camera { left: F64, right: F64, above: F64, below: F64, spill: F64 }
 
 pub fn Camera.new(scene: Scene, is_banquet: Bool) -> Camera {
   summit = scene.summit
@@ -20,8 +20,9 @@ pub fn Camera.new(scene: Scene, is_banquet: Bool) -> Camera {
   }
 
   // The card may cover whatever is further left, and a walker may have been missed as it set out.
-  under = scene.turtles[scene.bottom]
-  left = mix(left, min(left, under.x - 1.4 * F64(under.turtle.size)), scene.ended)
+  if scene.last_walker is some(walker) {
+    left = mix(left, min(left, walker.x - 1.4 * F64(walker.turtle.size)), scene.ended)
+  }
 
   // This allows for a turtle's nose or parachute, and for a lettuce in the smallest one's mouth.
   var spill = 0.0
@@ -29,10 +30,10 @@ pub fn Camera.new(scene: Scene, is_banquet: Bool) -> Camera {
     spill = max(spill, pose.x + pose.neck + max(2.0 * F64(pose.turtle.size), 32.0) - right)
   }
 
-  Camera { left, right, top: 70.0 + 1.15 * summit, bottom: 30.0 + 0.06 * summit, spill }
+  Camera { left, right, above: 70.0 + 1.15 * summit, below: 30.0 + 0.06 * summit, spill }
 }
 
-pub fn Camera.view_box(self) -> Text { "{@left} {-@top} {@right - @left} {@top + @bottom}" }
+pub fn Camera.view_box(self) -> Text { "{@left} {-@above} {@right - @left} {@above + @below}" }
 
 // How much of a narrow window's width the view box gets. The rest is for the spill.
 pub fn Camera.share(self) -> F64 { (@right - @left) / (@right + @spill - @left) }

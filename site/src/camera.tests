@@ -27,7 +27,7 @@ fn watch_banquet(plan: Aims) {
     camera = Camera(scene, true)
 
     // The lettuce's far side is 30 beyond the lean that reaches it.
-    expect scene.distance + 30.0 < camera.right and scene.lettuce + 11.0 < camera.top
+    expect scene.distance + 30.0 < camera.right and scene.lettuce + 11.0 < camera.above
 
     // A turtle's tail and nose are within these many of its size.
     has_walker = play.phase == :strolling or play.round.outcome is :missed(_)
@@ -36,7 +36,7 @@ fn watch_banquet(plan: Aims) {
       inland = if pose.facing < 0.0 { 1.6 } else { 1.4 }
       expect camera.left < pose.x - inland * size
         and pose.x + 1.7 * size < camera.right + camera.spill
-      expect pose.y + size < camera.top
+      expect pose.y + size < camera.above
     }
   }
 }
@@ -58,7 +58,7 @@ test "in every round, whoever falls stays short of the right edge and of the top
           for (across, up) in outline(pose) {
             (sin, cos) = (pose.tilt.sin(), pose.tilt.cos())
             expect pose.x + across * cos + up * sin < camera.right + camera.spill
-            expect pose.y + up * cos - across * sin < camera.top
+            expect pose.y + up * cos - across * sin < camera.above
           }
         }
       }

@@ -3,7 +3,7 @@ import ./game
 import ./words
 
 pub view Dashboard() {
-  live gap = game.current.gap()
+  live gap = game.current.gap_shown()
   live distance = game.current.round.level.distance
   live turtles_left = game.current.round.waiting().size
   live advice: Text = words.advice(game.current, game.lettuce.note)
@@ -26,7 +26,7 @@ pub view Dashboard() {
 }
 
 view Tally() {
-  live eaten = game.current.eaten
+  live eaten = game.current.swallows_shown
   live will_hold = game.current.round.will_hold()
 
   <div class="tally">

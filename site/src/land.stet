@@ -1,9 +1,9 @@
 // The world, its edge, and the turtle that it rests on. The ground is at y = 0.
 import ./stroll { edge_of_the_world }
 
-// The land is drawn in this many stretches, which is enough to fill the widest window.
-const stretches = 7
-const stretch_width = 200
+// The land is drawn in this many tiles, which is enough to fill the widest window.
+const tiles = 7
+const tile_width = 200
 
 pub view Land() {
   <g transform="translate({edge_of_the_world} 0)">
@@ -16,15 +16,15 @@ pub view Land() {
     <ellipse cx="-150" cy="-10" rx="300" ry="210" fill="url(#sunset)"/>
     <WorldTurtle/>
     <path class="soil" d="M-1400 0H-1L-2 7L-6 11L-7 17L-14 23H-1400Z"/>
-    for i in 0..stretches {
-      <g transform="translate({-i * stretch_width} 0)"><Stretch/></g>
+    for i in 0..tiles {
+      <g transform="translate({-i * tile_width} 0)"><Tile/></g>
     }
     <path class="roots" d="M-3 8q4 4 2 9t2 8M-7 16q2 4 -1 7t1 7"/>
     <path class="turf" d="M-1400 0H0Q3 1 1.6 4Q0 6 -2 3.6H-1400Z"/>
   </g>
 }
 
-view Stretch() {
+view Tile() {
   <path class="far-hills" d="M-200 0Q-170 -46 -135 -27Q-105 -50 -72 -22Q-45 -22 -20 0Z"/>
   <path class="near-hills" d="M-230 0Q-185 -26 -140 -10Q-90 -30 -48 -9Q-28 -9 -8 0Z"/>
   for x in [-172, -104, -93] {
@@ -53,7 +53,7 @@ view WorldTurtle() {
     </g>
     <path class="hide" d="M-120 220H-30L-14 520H-130Z"/>
     <path class="great-shell" d="M-1400 22H-22Q22 70 26 232H-1400Z"/>
-    for i in 0..2 * stretches {
+    for i in 0..2 * tiles {
       <path class="great-scute" d="M{-40 - i * 100} 34l22 80l-16 104h-72l-16 -104l22 -80Z"/>
     }
     <path class="great-rim" d="M-1400 236H22"/>

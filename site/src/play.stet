@@ -1,4 +1,5 @@
-// A round as it unfolds in time. The rules settle a drop at once, and these phases act it out.
+// A round as it unfolds in time. The rules settle a drop at once, and these phases act it out. So
+// what's `shown` here may be behind what the round has already.
 import ./balance { Load, highest_failure, load_of, stands }
 import ./garden { Lettuce }
 import ./level { Level, Stretch, banquet_lettuces }
@@ -46,22 +47,22 @@ pub type Play {
   pub readonly phase: Phase = :strolling,
   pub readonly seconds: F64 = 0.0,  // Since the phase began.
   pub readonly landing: Landing? = none,
-  pub readonly eaten: Size = 0,  // How many of the round's swallows have been acted out.
+  pub readonly swallows_shown: Size = 0,  // It catches up with the round's `eaten`.
 }
   // The count never runs ahead of the round's, and catches up before the next drop or the end.
-  claim @eaten <= @round.eaten
+  claim @swallows_shown <= @round.eaten
   claim if @phase is :strolling | :lifting | :ending | :over or @round.outcome is :missed(_) {
-    @eaten == @round.eaten
+    @swallows_shown == @round.eaten
   }
-  claim if @phase is not :ending | :over { @eaten < banquet_lettuces }
+  claim if @phase is not :ending | :over { @swallows_shown < banquet_lettuces }
   // A turtle only strolls while the round can take another drop.
   claim if @phase is :strolling | :lifting { @round.outcome == :building }
-  claim if @phase is :stretching | :retracting { @round.stretch_after(@eaten) > 0 }
+  claim if @phase is :stretching | :retracting { @round.stretch_after(@swallows_shown) > 0 }
   // A tower that missed is never carried, only a lettuce that's reached is bitten, only a
   // banquet's is swallowed, and no round is cut short.
   claim if @phase is :carrying | :serving { @round.outcome is not :missed(_) }
   claim if @phase is :stretching | :biting | :retracting | :swallowing {
-    @eaten < @round.eaten or @round.outcome is :fed | :overloaded(_)
+    @swallows_shown < @round.eaten or @round.outcome is :fed | :overloaded(_)
   }
   claim if @phase is :retracting | :swallowing | :serving { @round.level.is_banquet }
   claim if @phase is :ending | :over { @round.outcome != :building }
@@ -174,7 +175,7 @@ pub fn Play.press(edit self) {
   @phase = :dropping(from)
   @seconds = 0.0
   @round.drop(spot)
-  gain = lean_of(@round.tower.stack, @round.level.belly(@eaten)) - lean
+  gain = lean_of(@round.tower.stack, @round.level.belly(@swallows_shown)) - lean
   @landing = Landing { footing, gain, is_perfect }
 }
 
@@ -194,7 +195,8 @@ pub fn Play.advance(edit self, seconds: F64) -> Bool {
   }
 
   // The count goes up one at a time, and only by a bite and then a swallow.
-  claim @eaten == old @eaten or (result and old @phase == :swallowing and @eaten == old @eaten + 1)
+  claim @swallows_shown == old @swallows_shown
+    or (result and old @phase == :swallowing and @swallows_shown == old @swallows_shown + 1)
   claim if result and @phase == :swallowing {
     old @phase == if @stretch() > 0 { :retracting } else { :biting }
   }
@@ -206,7 +208,7 @@ pub fn Play.advance(edit self, seconds: F64) -> Bool {
   @seconds += seconds
   if @seconds < (duration(@phase) else return false) { return false }
   next = @next_phase()
-  if @phase == :swallowing and @eaten < @round.eaten { @eaten += 1 }
+  if @phase == :swallowing and @swallows_shown < @round.eaten { @swallows_shown += 1 }
   @phase = next
   @seconds = 0.0
   true
@@ -217,7 +219,7 @@ fn Play.next_phase(self) -> Phase {
     (:dropping(_), :missed(_)) => :ending
     (:dropping(_), _) => :carrying
     (:carrying | :serving, _) if @stretch() > 0 => :stretching
-    (:carrying | :serving, _) if @gap() == 0 => :biting
+    (:carrying | :serving, _) if @gap_shown() == 0 => :biting
     (:carrying | :serving, :building) => :lifting
     (:carrying | :serving, _) => :ending
     (:lifting, _) => :strolling
@@ -225,7 +227,8 @@ fn Play.next_phase(self) -> Phase {
     (:biting, _) if not @can_swallow() => :ending
     (:biting, _) => if @stretch() > 0 { :retracting } else { :swallowing }
     (:retracting, _) => :swallowing
-    (:swallowing, _) if @eaten < @round.eaten and @eaten + 1 < banquet_lettuces => :serving
+    (:swallowing, _) if @swallows_shown < @round.eaten and @swallows_shown + 1 < banquet_lettuces =>
+      :serving
     (:swallowing, _) => :ending
     else => :over
   }
@@ -233,26 +236,26 @@ fn Play.next_phase(self) -> Phase {
 
 // Whether the lettuce that's been bitten goes down. The tower may still fall once it has.
 fn Play.can_swallow(self) -> Bool {
-  bite = @round.level.bite_after(@eaten, stretch: @stretch())
+  bite = @round.level.bite_after(@swallows_shown, stretch: @stretch())
   @round.level.is_banquet
-    and (@eaten < @round.eaten
+    and (@swallows_shown < @round.eaten
       or @round.outcome == :fed
       or highest_failure(@round.tower.stack, bite) is none)
 }
 
 // How far the neck goes out for the lettuce that's in sight.
-pub fn Play.stretch(self) -> Stretch { @round.stretch_after(@eaten) }
+pub fn Play.stretch(self) -> Stretch { @round.stretch_after(@swallows_shown) }
 
 // The way to the lettuce that's in sight, which the round may have eaten already.
-pub fn Play.gap(self) -> Int {
+pub fn Play.gap_shown(self) -> Int {
   claim if result != 0 {
     result > 0
-      and lean_of(@round.tower.stack, @round.level.belly(@eaten)) + result
-        == (@eaten + 1) * @round.level.distance
+      and lean_of(@round.tower.stack, @round.level.belly(@swallows_shown)) + result
+        == (@swallows_shown + 1) * @round.level.distance
   }
 
   if @stretch() > 0 and @phase is :dropping(_) | :carrying | :serving { return @stretch() }
-  if @eaten < @round.eaten { 0 } else { @round.gap() }
+  if @swallows_shown < @round.eaten { 0 } else { @round.gap() }
 }
 
 // How long ago the round's ending began, or none if it hasn't.
@@ -268,13 +271,13 @@ pub fn Play.since_ending(self) -> F64? {
 pub fn Play.has_bitten(self) -> Bool {
   // It's never handed a lettuce that it didn't reach, and has every one that it did, even in a
   // fall.
-  spec has_reached = @eaten < @round.eaten or @round.gap() == 0
+  spec has_reached = @swallows_shown < @round.eaten or @round.gap() == 0
   claim if result { has_reached }
   claim if @phase is :biting | :retracting | :swallowing | :ending | :over and has_reached {
     result
   }
 
-  @phase is :biting | :retracting | :swallowing | :ending | :over and @gap() == 0
+  @phase is :biting | :retracting | :swallowing | :ending | :over and @gap_shown() == 0
 }
 
 // How much of its stretch the neck is out by, from 0 to 1. It stays out if the bite tips the tower.

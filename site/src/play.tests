@@ -168,7 +168,7 @@ test "wherever the line is drawn well over the stripes, the footing is shaky" {
 test "the first green frame each time cleans the plate, at 60 frames a second" {
   var play = play_for(garden.banquet)
   phases = play_out(edit play, [:firm])
-  expect play.eaten == 18 and play.round.outcome == :fed
+  expect play.swallows_shown == 18 and play.round.outcome == :fed
   expect [Phase.biting, :swallowing, :serving].map(
     counted => phases.count(phase => phase == counted)
   ) == [18, 18, 17]
@@ -191,7 +191,7 @@ test "each drop of the flawless banquet is perfect, and its gain is from before 
 fn act_out(edit play: Play) -> List<(Phase, Int)> {
   var acts = List<(Phase, Int)>()
   while play.phase != :over {
-    if play.advance(frame) { acts.push((play.phase, play.eaten)) }
+    if play.advance(frame) { acts.push((play.phase, play.swallows_shown)) }
   }
 
   acts
@@ -210,9 +210,9 @@ test "the count goes up at each swallow, and not for the bite that tips the towe
 test "the last turtle's bites are all acted out, and the next lettuce is left hanging" {
   var play = play_for(garden.banquet)
   press_at(edit play, runs_out)
-  expect play.eaten == 13 and play.gap() == 0
+  expect play.swallows_shown == 13 and play.gap_shown() == 0
   expect act_out(edit play).filter(act => act.0 == :serving).map(act => act.1) == [14, 15, 16]
-  expect not play.has_bitten() and play.gap() > 0
+  expect not play.has_bitten() and play.gap_shown() > 0
 }
 
 test "a tower that a swallow tips falls after that swallow, which isn't counted" {
@@ -229,7 +229,7 @@ test "a stretch comes after the usual bites, and the neck is back in before the 
     (:swallowing, 14), (:serving, 15), (:stretching, 15), (:biting, 15), (:retracting, 15),
     (:swallowing, 15), (:serving, 16), (:ending, 16), (:over, 16),
   ]
-  expect not play.has_bitten() and play.gap() == 13
+  expect not play.has_bitten() and play.gap_shown() == 13
 }
 
 test "a stretch may be all that the last drop brings" {
@@ -237,10 +237,10 @@ test "a stretch may be all that the last drop brings" {
     round: banquet_after(runs_out_at(-140)),
     pace: 1.0,
     phase: :carrying,
-    eaten: 13,
+    swallows_shown: 13,
   }
 
-  expect play.gap() == 1
+  expect play.gap_shown() == 1
   expect act_out(edit play).map(act => act.0)
     == [:stretching, :biting, :retracting, :swallowing, :serving, :ending, :over]
 }

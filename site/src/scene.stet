@@ -13,7 +13,7 @@ pub data Scene {
   lettuce: F64,  // The moon keeps its lettuce level with the top turtle, as near as it can.
   hook: F64,  // The height of the end of the crane's rope.
   distance: F64,  // The lean that would reach the lettuce, wherever the moon has got to with it.
-  bottom: Size = 0,  // Once the round has ended, the turtle that took the last drop, or was missed.
+  last_walker: Pose? = none,  // Once the round has ended, the one that took the drop or was missed.
   ended: F64 = 0.0,  // This goes from 0 to 1 as the round ends.
 }
 
@@ -31,7 +31,7 @@ pub fn scene_of(play: Play) -> Scene {
   scene.turtles[0].neck = F64(play.stretch()) * ease(play.extension())
   if play.since_ending() is none { show_strain(edit scene.turtles, play) }
   if play.has_bitten() { scene.turtles[0].mood = :happy }
-  if play.round.outcome == :fed and play.has_bitten() and play.eaten == play.round.eaten {
+  if play.round.outcome == :fed and play.has_bitten() and play.swallows_shown == play.round.eaten {
     for edit diner in scene.turtles { diner.mood = :happy }
   }
 
@@ -39,7 +39,7 @@ pub fn scene_of(play: Play) -> Scene {
 }
 
 // How many lettuces came before the moon's latest. It has no more after a banquet's last.
-fn course(play: Play) -> Size { min(play.eaten, banquet_lettuces - 1) }
+fn course(play: Play) -> Size { min(play.swallows_shown, banquet_lettuces - 1) }
 
 fn distance_of(play: Play) -> F64 { F64(play.round.level.distance_after(course(play))) }
 
@@ -93,7 +93,7 @@ fn on_the_ground(play: Play, origin: F64) -> Scene {
 
 fn origin_at_drop(play: Play) -> F64 {
   stack = landed(play)
-  balance_point(stack[..stack.size - 1], play.round.level.belly(play.eaten))
+  balance_point(stack[..stack.size - 1], play.round.level.belly(play.swallows_shown))
 }
 
 fn dropping(play: Play, from: Step) -> Scene {
@@ -125,8 +125,8 @@ fn standing(play: Play, part: F64) -> Scene {
 
 // The moon moves along and lets down another lettuce, and the tower goes after it.
 fn serving(play: Play) -> Scene {
-  (round, part) = (play.round, ease(play.progress()))
-  origin = mix(carried_to(round, play.eaten - 1), carried_to(round, play.eaten), part)
+  (round, eaten, part) = (play.round, play.swallows_shown, ease(play.progress()))
+  origin = mix(carried_to(round, eaten - 1), carried_to(round, eaten), part)
   var scene = on_the_ground(play, origin)
   scene.distance -= F64(round.level.distance) * (1.0 - part)
   scene.lettuce += 22.0 * (1.0 - part)
@@ -156,7 +156,7 @@ fn ending(play: Play) -> Scene {
   }
 
   seconds = play.since_ending() else 0.0
-  scene.bottom = landed(play).size - 1
+  scene.last_walker = scene.turtles[landed(play).size - 1]
   scene.ended = ease(seconds)
 
   // The crane has no more to lift, and winds in its rope.
@@ -170,9 +170,9 @@ fn ending(play: Play) -> Scene {
 
 // A turtle whose joint won't bear the next lettuce knows it.
 fn show_strain(edit turtles: [Pose], play: Play) {
-  (stack, level) = (play.round.tower.stack, play.round.level)
+  (stack, level, eaten) = (play.round.tower.stack, play.round.level, play.swallows_shown)
   for joint in 1..stack.size {
-    if not bears_next(stack[..joint], stack[joint], level, play.eaten, stretch: play.stretch()) {
+    if not bears_next(stack[..joint], stack[joint], level, eaten, stretch: play.stretch()) {
       turtles[joint].mood = :nervous
     }
   }

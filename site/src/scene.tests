@@ -128,7 +128,7 @@ fn check_diners(play: Play) {
   (scene, stack) = (scene_of(play), play.round.tower.stack)
 
   // A turtle sweats just if the next lettuce would tip its joint, at the mouth or at the middle.
-  var weight: Int = play.eaten + 1, moment = 0
+  var weight: Int = play.swallows_shown + 1, moment = 0
   for i, placed in stack {
     is_borne = [15 + play.stretch(), 0].all(
       at => (moment + at - placed.x * weight).abs() <= placed.turtle.half_flat * weight
@@ -142,10 +142,10 @@ fn check_diners(play: Play) {
   top = scene.turtles[0].x
   if play.phase is :strolling | :lifting {
     turning = scene.turtles[..stack.size].sum(pose => pose.x * F64(pose.turtle.weight))
-    expect (turning + top * F64(play.eaten)).abs() < 0.001
+    expect (turning + top * F64(play.swallows_shown)).abs() < 0.001
   }
 
-  if play.phase != :serving { expect scene.distance == 10.0 * F64(play.eaten + 1) }
+  if play.phase != :serving { expect scene.distance == 10.0 * F64(play.swallows_shown + 1) }
   reach = top + scene.turtles[0].neck
   expect if play.phase is :retracting | :swallowing {
     (top + F64(play.stretch())).is_near(scene.distance, 0.001)
@@ -233,9 +233,9 @@ test "a turtle sweats for a stretched bite once it's the next, and not for one t
   while play.since_ending() is none {
     sweating: List<Int> =
       scene_of(play).turtles.filter(pose => pose.mood == :nervous).map(pose => pose.turtle.weight)
-    expect if play.eaten < 15 { sweating.is_empty() } else { sweating == expected }
+    expect if play.swallows_shown < 15 { sweating.is_empty() } else { sweating == expected }
     _ = play.advance(frame)
   }
 
-  expect play.eaten == 15
+  expect play.swallows_shown == 15
 }

@@ -27,7 +27,7 @@ pub fn advice(play: Play, note: Str) -> Str {
 }
 
 fn banquet_advice(play: Play, note: Str) -> Str {
-  if play.round.will_hold() == play.eaten { return sweating }
+  if play.round.will_hold() == play.swallows_shown { return sweating }
 
   match play.round.tower.stack.size {
     1 => "One tower has to bear all 18 lettuces. Drop just behind the stripes."
@@ -41,25 +41,29 @@ fn banquet_advice(play: Play, note: Str) -> Str {
 pub data Verdict { title: Text, detail: Text }
 
 pub fn verdict(round: Round) -> Verdict? {
-  (title, detail) = match round.outcome {
+  is_banquet = round.level.is_banquet
+  title = match round.outcome {
     :building => return none
-    :missed(collapse) => {
-      miss = overshoot(collapse).abs().ceil().to_int_clamped()
-      ("Turtles overboard!", "The tower missed the flat by {miss} cm.")
-    }
-    :short => (
-      "Out of turtles",
-      "The lettuce is still {round.gap()} cm away. Drop nearer the front of each flat.",
-    )
-    :overloaded(collapse) =>
-      ("One bite too many", "You got the lettuce, but it {tipped(collapse)}.")
-    :fed => (
-      if round.level.is_banquet { "A clean plate!" } else { "Lunch is served!" },
-      "A tower of {round.tower.stack.size} turtles leaned out {round.level.distance} cm.",
-    )
+    :missed(_) => "Turtles overboard!"
+    :short => "Out of turtles"
+    :overloaded(_) => "One bite too many"
+    :fed => if is_banquet { "A clean plate!" } else { "Lunch is served!" }
   }
 
-  Verdict { title, detail: if round.level.is_banquet { banquet_detail(round) } else { detail } }
+  Verdict { title, detail: if is_banquet { banquet_detail(round) } else { lettuce_detail(round) } }
+}
+
+fn lettuce_detail(round: Round) -> Text {
+  match round.outcome {
+    :building => panic("the round hasn't ended")
+    :missed(collapse) => {
+      miss = overshoot(collapse).abs().ceil().to_int_clamped()
+      "The tower missed the flat by {miss} cm."
+    }
+    :short => "The lettuce is still {round.gap()} cm away. Drop nearer the front of each flat."
+    :overloaded(collapse) => "You got the lettuce, but it {tipped(collapse)}."
+    :fed => "A tower of {round.tower.stack.size} turtles leaned out {round.level.distance} cm."
+  }
 }
 
 fn banquet_detail(round: Round) -> Text {
