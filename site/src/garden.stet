@@ -1,8 +1,9 @@
 // The lettuces that can be played for, and how each one's level is worked out.
 import random
 import time { Date }
+import ./balance { load_of }
 import ./level { Level, all_grow, lettuce_load }
-import ./tower { Footing, Tower }
+import ./tower { Tower }
 import ./turtle { Breed, Placed, Turtle }
 
 const tiny_turtle = Turtle { size: 10, half_flat: 6, weight: 4 }
@@ -180,9 +181,10 @@ fn flawless_lean(turtles: [Turtle], lettuce_weight: Size) -> Int {
   lettuce = lettuce_load(turtles[0], lettuce_weight)
   var tower = Tower(turtles[0])
   for turtle in turtles[1..] {
-    var x = -tower.lean() - turtle.half_flat - 1
-    while tower.footing(Placed { turtle, x }, lettuce) != Footing.firm { x += 1 }
-    _ = tower.set_on(Placed { turtle, x })
+    laden = load_of(tower.stack, lettuce)
+    var under = Placed { turtle, x: -tower.lean() - turtle.half_flat - 1 }
+    while not (tower.would_stand_on(under) and laden.rests_on(under)) { under.x += 1 }
+    _ = tower.set_on(under)
   }
 
   tower.lean()

@@ -1,11 +1,11 @@
 // A round as it unfolds in time. The rules settle a drop at once, and these phases act it out. So
 // what's `shown` here may be behind what the round has already.
-import ./balance { Load, highest_failure, load_of, stands }
+import ./balance { Load, load_of, stands }
 import ./garden { Lettuce }
 import ./level { Level, Stretch, banquet_lettuces }
-import ./round { Round }
+import ./round { Footing, Round }
 import ./stroll { Step, Stroll }
-import ./tower { Collapse, Footing, lean_of }
+import ./tower { Collapse, lean_of }
 import ./turtle { Placed }
 
 const ending_seconds = 1.3
@@ -236,11 +236,10 @@ fn Play.next_phase(self) -> Phase {
 
 // Whether the lettuce that's been bitten goes down. The tower may still fall once it has.
 fn Play.can_swallow(self) -> Bool {
-  bite = @round.level.bite_after(@swallows_shown, stretch: @stretch())
   @round.level.is_banquet
     and (@swallows_shown < @round.eaten
       or @round.outcome == :fed
-      or highest_failure(@round.tower.stack, bite) is none)
+      or @round.bears_bite(@swallows_shown, stretch: @stretch()))
 }
 
 // How far the neck goes out for the lettuce that's in sight.

@@ -1,7 +1,7 @@
 // One try for a lettuce or a banquet, from the lone turtle to the last bite or the fall.
 import ./balance { Load, balances, balances_with, highest_failure, load_of, stands }
 import ./level { Level, Stretch, banquet_lettuces }
-import ./tower { Collapse, Footing, Tower, collapse_of, lean_of }
+import ./tower { Collapse, Tower, collapse_of, lean_of }
 import ./turtle { Placed, Turtle }
 
 pub type Outcome =
@@ -156,6 +156,13 @@ fn Round.next_at(self, x: Int) -> Placed {
   Placed { turtle: @level.turtles[@tower.stack.size], x }
 }
 
+// Whether the whole tower would stand with the lettuce that comes after this many in its mouth.
+pub fn Round.bears_bite(self, eaten: Size, stretch: Stretch = 0) -> Bool {
+  claim result == stands(@tower.stack, @level.bite_after(eaten, stretch: stretch))
+
+  highest_failure(@tower.stack, @level.bite_after(eaten, stretch: stretch)) is none
+}
+
 // Whether a joint would bear the next lettuce after this many, both bitten and swallowed.
 pub fn bears_next(
   above: [Placed],
@@ -177,12 +184,15 @@ pub fn Round.will_hold(self) -> Size {
   claim result == banquet_lettuces or not holds_next(@tower.stack, @level, result)
 
   for eaten in @eaten..banquet_lettuces {
-    if highest_failure(@tower.stack, @level.bite_after(eaten)) is not none { return eaten }
+    if not @bears_bite(eaten) { return eaten }
     if highest_failure(@tower.stack, @level.belly(eaten + 1)) is not none { return eaten }
   }
 
   banquet_lettuces
 }
+
+// How a shell would take the tower. On a shaky one it stands, but not with every lettuce at stake.
+pub type Footing = firm | shaky | off
 
 // How many lettuces in all a new joint has to bear, to be firm.
 pub fn Round.at_stake(self) -> Size {
@@ -204,7 +214,7 @@ pub fn Round.footing(self, x: Int) -> Footing {
   }
 
   next = @next_at(x)
-  if @tower.footing(next, @tower.swallowed) == :off { return :off }
+  if not @tower.would_stand_on(next) { return :off }
   for eaten in @eaten..@at_stake() {
     if not bears_next(@tower.stack, next, @level, eaten) { return :shaky }
   }
@@ -291,8 +301,7 @@ fn Round.stretch_for_one_more(edit self) {
   stretch = Stretch.of(@gap()) else return
 
   // "Will hold" goes by bites with the neck in, and no stretch may break its promise.
-  tips = highest_failure(@tower.stack, @level.bite_after(@eaten, stretch: stretch)) is not none
-  if tips and @eaten < @will_hold() { return }
+  if not @bears_bite(@eaten, stretch: stretch) and @eaten < @will_hold() { return }
 
   proof stretch_never_helps(@tower.stack, @level, @eaten, stretch)
   proof swallow_brings_none_in_reach(@tower.stack, @level, @eaten)

@@ -68,3 +68,15 @@ test "the lettuce brings a greedy tower down from its highest shaky joint" {
   expect second_shaky.outcome is :overloaded(collapse) and collapse.joint == 2
   expect second_shaky.stars().count() == 1
 }
+
+test "the end of a flat is shaky if the lettuce would carry the balance point off it" {
+  // The top turtle's mouth is 12 ahead of its middle, so it and the lettuce balance at 4.
+  turtles: List<Turtle> = [
+    Turtle { size: 8, half_flat: 8, weight: 2 },
+    Turtle { size: 20, half_flat: 10, weight: 3 },
+  ]
+
+  round = Round(Level { turtles, distance: 12, lettuce_weight: 1 })
+  footings = [-11, -10, -7, -6, 10, 11].map(x => round.footing(x))
+  expect footings == [:off, :shaky, :shaky, :firm, :firm, :off]
+}

@@ -5,7 +5,7 @@ import ./helpers/banquet_places {
 import ./garden { Lettuce }
 import ./play { play_for }
 import ./pose { shell_height }
-import ./tower { Footing }
+import ./round { Footing }
 
 test "nothing jumps between frames, and the turtles in the tower keep their distances" {
   for lettuce in garden.lettuces {

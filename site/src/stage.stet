@@ -5,9 +5,9 @@ import ./game
 import ./land { Land }
 import ./lettuce_art { LettuceArt, lettuce_radius }
 import ./pose { Pose, mix, shell_height }
+import ./round { Footing }
 import ./scene { Scene, Stripes, scene_of, stripes_of }
 import ./sky { Crane, Moon }
-import ./tower { Footing }
 import ./tumble { pivot_of }
 import ./turtle_art { TurtleArt }
 

@@ -16,22 +16,16 @@ pub type Collapse {
 }
   claim fails_first_at(@stack, @extra, @joint)
 
-// How a shell would take the tower. On a shaky one, it stands only until it's given a burden.
-pub type Footing = firm | shaky | off
-
 pub fn Tower.new(top: Turtle) -> Tower {
   claim result.stack == [Placed { turtle: top, x: 0 }] and result.swallowed == no_load
 
   Tower { stack: [Placed { turtle: top, x: 0 }] }
 }
 
-pub fn Tower.footing(self, under: Placed, burden: Load) -> Footing {
-  claim (result == :off) == not balances(@stack, @swallowed, under)
-  claim (result == :firm)
-    == (balances(@stack, @swallowed, under) and balances(@stack, burden, under))
+pub fn Tower.would_stand_on(self, under: Placed) -> Bool {
+  claim result == balances(@stack, @swallowed, under)
 
-  if not load_of(@stack, @swallowed).rests_on(under) { return :off }
-  if load_of(@stack, burden).rests_on(under) { :firm } else { :shaky }
+  load_of(@stack, @swallowed).rests_on(under)
 }
 
 // Sets the whole tower on a turtle's back, and returns the collapse if it doesn't stand there.

@@ -26,20 +26,13 @@ test "a miss breaks the newest joint, and leaves the tower as it was" {
   expect tower.stack.map(placed => placed.x) == [0, -10]
 }
 
-test "the end of a flat is shaky if a burden would carry the balance point off it" {
-  // With this burden, the lone turtle balances at 4.
-  burden = Load { weight: 1, moment: 12 }
-  footings = [-11, -10, -7, -6, 10, 11].map(x => lone_tower().footing(at(x, 3, 10), burden))
-  expect footings == [:off, :shaky, :shaky, :firm, :firm, :off]
-}
-
 test "what's swallowed counts in the lean and at the next joint, and shifts nobody" {
   var tower = lone_tower()
   expect tower.set_on(at(-10, 3, 10)) is none
   before = copy tower.stack
   expect tower.swallow(1) is none
   expect tower.stack == before and tower.lean() == 5  // 3 × 10 / 6
-  expect tower.footing(at(-18, 8, 12), no_load) == :off
+  expect not tower.would_stand_on(at(-18, 8, 12))
   expect tower.set_on(at(-18, 8, 12))?.extra == Load { weight: 1 }
   expect tower.set_on(at(-17, 8, 12)) is none
 }

@@ -1,5 +1,4 @@
 // What the page says about a play.
-import ./balance { highest_failure }
 import ./garden { Lettuce }
 import ./level { banquet_lettuces }
 import ./play { Play }
@@ -15,7 +14,7 @@ pub fn advice(play: Play, note: Str) -> Str {
   round = play.round
   if round.outcome != :building { return "" }
   if round.level.is_banquet { return banquet_advice(play, note) }
-  if highest_failure(round.tower.stack, round.next_bite()) is not none { return sweating }
+  if not round.bears_bite(round.eaten) { return sweating }
 
   match (round.tower.stack.size, round.next_bite().weight > 0) {
     (1, false) => "Tap or press Space when the plumb line is over the flat of the shell."
