@@ -1,4 +1,8 @@
-// One try for a lettuce or a banquet, from the lone turtle to the last bite or the fall.
+// One try for a lettuce or a banquet, from the lone turtle to the last bite or the fall. This file
+// has the round and the drop, and each part in round/ has one subject with its claims.
+//
+// The claims spell out the game's numbers, such as 18 lettuces and 3 cm, where the code has names.
+// That's deliberate, since a claim that used the name would still hold if the constant were wrong.
 import ./balance { Load, balances, balances_with, highest_failure, load_of, stands }
 import ./level { Level, Stretch, banquet_lettuces }
 import ./tower { Collapse, Tower, collapse_of, lean_of }
@@ -23,22 +27,11 @@ pub type Round {
   // The tower is made of the level's turtles, in their order.
   claim @tower.stack.size <= @level.turtles.size
   claim every i in 0..@tower.stack.size { @tower.stack[i].turtle == @level.turtles[i] }
-  // The tower carries all that's been eaten, and a banquet is finished just when that's all of it.
+  // The tower carries all that's been eaten.
   claim @tower.swallowed == @level.belly(@eaten)
-  claim if @level.is_banquet {
-    @eaten <= banquet_lettuces and (@outcome == :fed) == (@eaten == banquet_lettuces)
-  } else {
-    @eaten == 0
-  }
-  // A stretch comes only after a banquet's last turtle, and is just as long as the way that was
-  // left.
+  claim is_count_for(@eaten, @outcome, @level)
   claim if @stretch > 0 {
-    earlier = if @outcome is :overloaded(_) { @eaten } else { @eaten - 1 }
-    @level.is_banquet
-      and @tower.stack.size == @level.turtles.size
-      and @stretch <= 3
-      and earlier >= 0
-      and lean_of(@tower.stack, @level.belly(earlier)) + @stretch == (earlier + 1) * @level.distance
+    is_fair_stretch(@stretch, @outcome, @tower.stack, @level, @eaten)
   }
   // The outcome tells the truth about the tower.
   claim is_true_of(@outcome, @tower, @level, @eaten, @stretch)
@@ -118,53 +111,20 @@ pub fn Round.drop(edit self, x: Int) {
   claim @level == old @level
   claim (@outcome is :missed(_)) == not balances(before, old @tower.swallowed, under)
 
-  // Earlier placements never shift.
+  // Earlier placements never shift, and a miss is shown where it happened.
   claim @tower.stack == if @outcome is :missed(_) { before } else { before + [under] }
-
-  // A miss is shown where it happened.
   claim if @outcome is :missed(collapse) { collapse.stack == before + [under] }
 
-  // It eats only what it reaches and holds, and a stretch reaches only the last of them. The
-  // outcome says why it ate no more.
-  claim @eaten >= old @eaten and if @outcome is :missed(_) { @eaten == old @eaten }
-  claim every eaten in old @eaten..@eaten {
-    is_stretched_for = @stretch > 0 and @outcome is :short | :fed and eaten == @eaten - 1
-    holds_next(@tower.stack, @level, eaten)
-      and if is_stretched_for {
-        stands(@tower.stack, @level.bite_after(eaten, stretch: @stretch))
-      } else {
-        reaches_next(@tower.stack, @level, eaten)
-      }
-  }
+  claim eats_only_what_it_may(old self, self)
+  claim eats_all_that_it_may(old self, self)
+  claim if is_just_short(self, @gap()) { dares_not_stretch(self, @gap(), @will_hold()) }
 
-  // A stretch never costs a lettuce: all that the tower reaches and holds without one are eaten.
-  claim if @level.is_banquet and @outcome is not :missed(_) {
-    every count in old @eaten..=banquet_lettuces {
-      if (every eaten in old @eaten..count {
-        reaches_next(@tower.stack, @level, eaten) and holds_next(@tower.stack, @level, eaten)
-      }) {
-        @eaten >= count
-      }
-    }
-  }
-
-  // A lettuce within 3 cm is left only if the tower was to hold it, and the stretch would tip it.
-  claim if @level.is_banquet and @outcome == :short and @stretch == 0 and @gap() <= 3 {
-    @eaten < @will_hold() and not stands(@tower.stack, @level.bite_after(@eaten, stretch: @gap()))
-  }
-
-  // The player's warning can be trusted. A tower falls at once just when its footing was off, and
-  // it can bear the lettuce just when none of its footings was shaky.
+  // The player's warning can be trusted.
   claim (@outcome is :missed(_)) == ((old self).footing(x) == :off)
-  claim if not @level.is_banquet {
-    stands(@tower.stack, @next_bite())
-      == (stands(before, @next_bite()) and (old self).footing(x) != :shaky)
-  }
-
-  // At a banquet, a shaky drop lowers what the tower will hold, and no other drop changes it.
   claim if @level.is_banquet {
-    held = (old self).will_hold()
-    if (old self).footing(x) == :shaky { @will_hold() < held } else { @will_hold() == held }
+    hold_goes_by((old self).footing(x), (old self).will_hold(), @will_hold())
+  } else {
+    bearing_goes_by((old self).footing(x), before, @tower.stack, @next_bite())
   }
 
   next = @next_at(x)
@@ -178,6 +138,6 @@ pub fn Round.drop(edit self, x: Int) {
   self = Round { ..self, tower, eaten, outcome }
   if @level.is_banquet and outcome == :short { @stretch_for_one_more() }
   if @level.is_banquet and outcome is not :missed(_) {
-    proof hold_follows_footing(old self, self, x)
+    proof new_joint_decides_hold(old self, self, x)
   }
 }

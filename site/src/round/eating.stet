@@ -19,12 +19,52 @@ spec fn joint_holds_next(above: [Placed], under: Placed, level: Level, eaten: In
   opaque
 
   weight = level.lettuce_weight
-  at_the_mouth = weight * (level.turtles[0].size * 3 / 2)
+  at_the_mouth = weight * (level.turtles[0].size * 3 / 2)  // This checks `mouth` too.
   if level.is_banquet {
     balances_with(above, (eaten + 1) * weight, at_the_mouth, under)
       and balances_with(above, (eaten + 1) * weight, 0, under)
   } else {
     balances_with(above, weight, at_the_mouth, under) and balances_with(above, 0, 0, under)
+  }
+}
+
+// Only a banquet's lettuces are counted, and it's finished just when that's all of them.
+spec fn is_count_for(eaten: Size, outcome: Outcome, level: Level) -> Bool {
+  if level.is_banquet {
+    eaten <= banquet_lettuces and (outcome == :fed) == (eaten == banquet_lettuces)
+  } else {
+    eaten == 0
+  }
+}
+
+// A drop eats only what it reaches and holds, and a stretch reaches only the last of them. The
+// outcome says why it ate no more.
+spec fn eats_only_what_it_may(before: Round, after: Round) -> Bool {
+  (stack, level) = (after.tower.stack, after.level)
+  has_stretched = after.stretch > 0 and after.outcome is :short | :fed
+  after.eaten >= before.eaten
+    and (if after.outcome is :missed(_) { after.eaten == before.eaten } else { true })
+    and every eaten in before.eaten..after.eaten {
+      holds_next(stack, level, eaten)
+        and if has_stretched and eaten == after.eaten - 1 {
+          stands(stack, level.bite_after(eaten, stretch: after.stretch))
+        } else {
+          reaches_next(stack, level, eaten)
+        }
+    }
+}
+
+// All that a banquet's tower reaches and holds with the neck in are eaten, so a stretch never costs
+// a lettuce.
+spec fn eats_all_that_it_may(before: Round, after: Round) -> Bool {
+  (stack, level) = (after.tower.stack, after.level)
+  if not level.is_banquet or after.outcome is :missed(_) { return true }
+  every count in before.eaten..=banquet_lettuces {
+    if (every eaten in before.eaten..count {
+      reaches_next(stack, level, eaten) and holds_next(stack, level, eaten)
+    }) {
+      after.eaten >= count
+    }
   }
 }
 
@@ -60,15 +100,10 @@ pub fn bears_next(
 // Takes each lettuce that's in reach. A swallow changes the lean that the next is judged by.
 fn eat(edit tower: Tower, edit eaten: Size, level: Level) -> Outcome {
   proved require tower.swallowed == level.belly(eaten)
-  proved require if level.is_banquet { eaten < banquet_lettuces } else { eaten == 0 }
+  proved require is_count_for(eaten, :building, level)
   claim tower.stack == old tower.stack and tower.swallowed == level.belly(eaten)
   claim result is not :missed(_) and is_true_of(result, tower, level, eaten, 0)
-  claim if level.is_banquet {
-    old eaten <= eaten <= banquet_lettuces and (result == :fed) == (eaten == banquet_lettuces)
-  } else {
-    eaten == 0
-  }
-
+  claim eaten >= old eaten and is_count_for(eaten, result, level)
   claim every earlier in old eaten..eaten {
     reaches_next(tower.stack, level, earlier) and holds_next(tower.stack, level, earlier)
   }

@@ -31,3 +31,8 @@ pub fn Round.footing(self, x: Int) -> Footing {
 
   :firm
 }
+
+// A tower can bear a single lettuce just when none of its footings was shaky.
+spec fn bearing_goes_by(footing: Footing, before: [Placed], after: [Placed], bite: Load) -> Bool {
+  stands(after, bite) == (stands(before, bite) and footing != :shaky)
+}

@@ -1,6 +1,34 @@
 // The top turtle's stretch for a banquet's last lettuce.
 part of round
 
+// A stretch is 3 cm at most, comes only after a banquet's last turtle, and is just as long as the
+// way that was left. The 3 is spelled out so as to check `longest_stretch`.
+spec fn is_fair_stretch(
+  stretch: Stretch,
+  outcome: Outcome,
+  stack: [Placed],
+  level: Level,
+  eaten: Size,
+) -> Bool {
+  earlier = if outcome is :overloaded(_) { eaten } else { eaten - 1 }
+  level.is_banquet
+    and stack.size == level.turtles.size
+    and stretch <= 3
+    and earlier >= 0
+    and lean_of(stack, level.belly(earlier)) + stretch == (earlier + 1) * level.distance
+}
+
+// A banquet has ended within 3 cm of its next lettuce, and there was no stretch.
+spec fn is_just_short(round: Round, gap: Int) -> Bool {
+  round.level.is_banquet and round.outcome == :short and round.stretch == 0 and gap <= 3
+}
+
+// The only excuse for that: the tower was to hold that lettuce, and the stretch would tip it.
+spec fn dares_not_stretch(round: Round, gap: Stretch, will_hold: Size) -> Bool {
+  round.eaten < will_hold
+    and not stands(round.tower.stack, round.level.bite_after(round.eaten, stretch: gap))
+}
+
 // How far the neck went out for the lettuce that came after this many.
 pub fn Round.stretch_after(self, eaten: Size) -> Stretch {
   before_last_bite = if @outcome is :overloaded(_) { @eaten } else { @eaten - 1 }

@@ -15,7 +15,13 @@ pub fn Round.will_hold(self) -> Size {
   banquet_lettuces
 }
 
+// A shaky drop lowers what the tower will hold, and no other drop changes it.
+spec fn hold_goes_by(footing: Footing, before: Size, after: Size) -> Bool {
+  if footing == :shaky { after < before } else { after == before }
+}
+
 // No bite up to the number that was promised tips the tower, and none beyond it is ever eaten.
+// The 18 is spelled out so as to check `banquet_lettuces`.
 pub proof fn will_hold_tells_the_truth(round: Round) {
   require round.level.is_banquet
   claim round.eaten <= round.will_hold() <= 18
@@ -23,7 +29,7 @@ pub proof fn will_hold_tells_the_truth(round: Round) {
 }
 
 // Eating doesn't change what a tower will hold, so only its new joint can.
-proof fn hold_follows_footing(before: Round, after: Round, x: Int) {
+proof fn new_joint_decides_hold(before: Round, after: Round, x: Int) {
   require before.outcome == :building and before.level.is_banquet and after.level == before.level
   require after.tower.stack == before.tower.stack + [before.next_at(x)]
   require after.eaten >= before.eaten
