@@ -117,7 +117,7 @@ pub fn Round.drop(edit self, x: Int) {
 
   claim eats_only_what_it_may(old self, self)
   claim eats_all_that_it_may(old self, self)
-  claim if is_just_short(self, @gap()) { dares_not_stretch(self, @gap(), @will_hold()) }
+  claim if is_just_short(self, @gap()) { stretch_is_too_risky(self, @gap(), @will_hold()) }
 
   // The player's warning can be trusted.
   claim (@outcome is :missed(_)) == ((old self).footing(x) == :off)

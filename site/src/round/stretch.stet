@@ -24,7 +24,7 @@ spec fn is_just_short(round: Round, gap: Int) -> Bool {
 }
 
 // The only excuse for that: the tower was to hold that lettuce, and the stretch would tip it.
-spec fn dares_not_stretch(round: Round, gap: Stretch, will_hold: Size) -> Bool {
+spec fn stretch_is_too_risky(round: Round, gap: Stretch, will_hold: Size) -> Bool {
   round.eaten < will_hold
     and not stands(round.tower.stack, round.level.bite_after(round.eaten, stretch: gap))
 }
