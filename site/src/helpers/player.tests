@@ -104,6 +104,17 @@ pub fn choose(tab: BrowserTab, name: Str) {
   tab.click(css(".dish strong", text: name))
 }
 
+// Opens a round for a test of its layout, in Chromium.
+pub fn open_round(name: Str, has_touch: Bool = false, window: (Int, Int)? = none) -> BrowserTab {
+  tab = open_game(has_touch: has_touch)
+  if window is some((width, height)) { tab.resize(width, height) }
+
+  // The picture would otherwise slide by the real clock, and not by the test's.
+  tab.set_reduced_motion(true)
+  choose(tab, name)
+  tab
+}
+
 pub fn open_banquet() -> BrowserTab {
   tab = open_game()
   choose(tab, "Banquet")

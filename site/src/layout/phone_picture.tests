@@ -1,26 +1,9 @@
 // What covers what, and what's in sight, as Chromium lays the picture out on a phone.
 import test_tabs { BoundingBox, BrowserTab, css, wait }
-import ./helpers/banquet_places { clean_plate }
-import ./helpers/player {
-  choose, drop_at, drop_when, open_game, turtle_of, turtles_of, wait_for_turn,
-}
+import ../helpers/banquet_places { clean_plate }
+import ../helpers/player { drop_at, drop_when, open_round, turtle_of, turtles_of, wait_for_turn }
 
 with test_tabs
-
-fn open_on_phone(name: Str) -> BrowserTab {
-  tab = open_game()
-  tab.resize(390, 800)
-
-  // The picture would otherwise slide by the real clock, and not by the test's.
-  tab.set_reduced_motion(true)
-  choose(tab, name)
-  expect_weights_clear(tab, standing: 1)
-  tab
-}
-
-fn are_apart(a: BoundingBox, b: BoundingBox) -> Bool {
-  a.x + a.width <= b.x or b.x + b.width <= a.x or a.y + a.height <= b.y or b.y + b.height <= a.y
-}
 
 // No part of any of the top turtles is over the weight of the one below it.
 fn expect_weights_clear(tab: BrowserTab, standing: Int) {
@@ -28,7 +11,7 @@ fn expect_weights_clear(tab: BrowserTab, standing: Int) {
   for rank in 0..standing {
     // The top sixth of a line of text is empty, above its digits.
     (body, line) = (boxes[2 * rank + 1], boxes[2 * rank + 2])
-    expect are_apart(body, BoundingBox { ..line, y: line.y + line.height / 6.0 })
+    expect not body.overlaps(BoundingBox { ..line, y: line.y + line.height / 6.0 })
   }
 }
 
@@ -45,7 +28,8 @@ fn expect_in_sight(tab: BrowserTab, selector: Str, above: Str) {
 
 test "Iceberg's picture is clear on a phone, with the third drop on the stripes" {
   set_time_limit(600s)
-  tab = open_on_phone("Iceberg")
+  tab = open_round("Iceberg", window: (390, 800))
+  expect_weights_clear(tab, standing: 1)
   var drops = 0
   while tab.count(css(".result")) == 0 {
     tab.set_frame_rate(30)
@@ -67,7 +51,8 @@ test "Iceberg's picture is clear on a phone, with the third drop on the stripes"
 
 test "the whole banquet's picture is clear on a phone" {
   set_time_limit(600s)
-  tab = open_on_phone("Banquet")
+  tab = open_round("Banquet", window: (390, 800))
+  expect_weights_clear(tab, standing: 1)
   for i, place in clean_plate {
     for selector in [".prize", turtles_of(0, i + 1)] {
       expect_in_sight(tab, selector, above: ".advice")

@@ -1,17 +1,13 @@
+// The card and the dialogs can be read, even in a window that's too small to be supported.
 import test_tabs { BrowserTab, css, wait }
-import ./helpers/player { choose, drop_when, open_game, read_card }
+import ../helpers/player { choose, drop_when, open_game, read_card }
+import ../helpers/windows { readable_windows }
 
 with test_tabs
 
-// Phones both ways up, windows that are zoomed in, and each side of every limit in the styles.
-const windows = [
-  (320, 568), (320, 440), (320, 320), (568, 260), (640, 280), (667, 375), (844, 340), (427, 267),
-  (320, 200), (600, 341), (600, 481), (562, 560), (562, 561), (800, 800), (1280, 800),
-]
-
 // In each window, both the start and the end of what a panel holds can be scrolled into sight.
 fn expect_all_in_reach(tab: BrowserTab, panel: Str, parts: Str) {
-  for (width, height) in windows {
+  for (width, height) in readable_windows {
     tab.resize(width, height)
     expect not tab.overflows_horizontally(css(panel))
 
