@@ -94,10 +94,14 @@ def the_help_can_be_opened_on_a_phone(tab):
             tab.wait_for("dialog[aria-label='How to play']")
 
 
+# The widths of these limits in site/layout.css, in ems. They have to move when those do.
+LIMITS = {"narrow dashboard": 16.25, "stacked stars": 18, "narrow toolbar": 22.5}
+
+
 def each_window(tab):
     """Phones, the corners of what's supported, and the widths at which the styles change."""
     for text in [16, 18, 20, 24]:
-        limits = [round(ems * text) for ems in [16.25, 18, 22.5] if ems * text > 320]
+        limits = [round(ems * text) for ems in LIMITS.values() if ems * text > 320]
         tall = [(width, 548) for width in [320, 360, 549] + limits]
         for width, height in tall + [(390, 800), (640, 360), (700, 600), (1280, 800)]:
             tab.resize(width, height, text)

@@ -1,11 +1,5 @@
-/* The scenery spills out of this box, and fills the window behind the bars above and below it. */
-.stage { height: 100%; overflow: visible; user-select: none }
-
-/* A wide window has room to spare on the right, so its picture needn't give any up. Beside
-   the card, it stays in the middle of the window, unless the view box would then be under the card. */
-@media (min-aspect-ratio: 5/4) {
-  .stage { min-width: calc(200% - 100vw); max-width: max-content }
-}
+/* layout.css has the picture's place and size. */
+.stage { overflow: visible; user-select: none }
 
 .firm-part { fill: var(--firm); stroke: var(--ink); stroke-width: 0.4 }
 .shaky-part { fill: var(--shaky) }

@@ -1,10 +1,10 @@
 // The windows that the layout is tested in. A name in brackets is that of a limit in
 // site/layout.css, and its windows are just beside that limit, so they have to move with it.
-// test/large_text.py has the limits that only larger text reaches.
+// test/large_text.py has the limits that are tried with larger text.
 
 // In these, the card has to be clear of the tower, and all text clear of the note on a drop.
 pub const supported_windows = [
-  // The corners of what's supported.
+  // The corners of what's supported, which are beside [unsupported].
   (320, 548), (320, 1000), (640, 360), (2560, 360), (2560, 2160),
   (360, 640), (390, 800), (667, 375), (844, 390), (1280, 600), (1280, 800),  // Common screens.
   (700, 600), (768, 700),  // Half of a desktop's screen.
