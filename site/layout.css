@@ -1,5 +1,5 @@
-/* Where the toolbar, the dashboard, the card and the picture go, and how large they are. Every rule
-   that depends on the window's size is here. The sheets in src/ have how each part looks.
+/* Where the toolbar, the dashboard, the card and the picture go, and how large they are. Every media
+   query on the window's size is here. The sheets in src/ have how each part looks.
 
    The rules come first for a large, wide window, and then for each limit, which has a name in
    brackets. src/helpers/windows.tests lists the windows that are tested beside each limit, under
