@@ -48,6 +48,7 @@ fn Round.stretch_for_one_more(edit self) {
   proof swallow_brings_none_in_reach(@tower.stack, @level, @eaten)
   var tower = @tower, eaten = @eaten
   outcome = eat_one(edit tower, edit eaten, @level, stretch) else :short
+  prove is_true_of(outcome, tower, @level, eaten, stretch)
   self = Round { ..self, tower, eaten, outcome, stretch }
 }
 
